@@ -1,0 +1,21 @@
+# Notes
+
+## Open questions about the spec
+- **Is a pair discarded if it leaks first, and differs in a published fact only later?** We say no.
+  A sealed bid that shows before the auction closes is a leak, though the close would have published
+  it. The pair that's reported ends at the leak, so it differs in no published fact. If the fact and
+  the observations first differ at the same step, the pair is discarded.
+- **Can a hidden change alter the script?** We say no. Both worlds run the same actions, and only
+  their starting data differs. What another customer is going to send can be kept in that data.
+- **What if a "hidden" change alters what the viewer may know?** We take it for the developer's
+  mistake, and the check fails and names the change. If it also alters a fact that's published at the
+  start, the pair is just discarded, since a viewer may know what's published.
+
+## Rules that must always hold
+1. The two worlds that I'm shown start out the same in everything that the viewer may know.
+2. A difference in a fact that I publish on purpose is never called a leak. That pair is discarded,
+   and counted apart from the others.
+3. A leak names the first step at which the viewer sees a difference.
+4. If one of my hidden changes shows in a reply, an error or a count, I'm told.
+5. The reduced pair really leaks, and has no action or change that I could leave out.
+6. A check that compared nothing never tells me that all is well.
