@@ -1,0 +1,39 @@
+// Running a script in one world.
+
+part of telltale
+
+// One world's run, as one viewer saw it.
+pub data Run<World: System> {
+  start: World,
+
+  // What she observed at each step. Step 0 is the start, and step n is the script's nth action.
+  observations: List<List<Observation>>,
+}
+
+// Runs a script on a copy of `start`, and records what the viewer observes.
+pub fn run<World: System>(
+  start: World,
+  viewer: World.Viewer,
+  script: [World.Action],
+) -> Run<World> {
+  var world = copy start, observations: List<List<Observation>> = [start.observe_world(viewer)]
+  for action in script { observations.push(advance(edit world, viewer, action)) }
+  Run { start, observations }
+}
+
+// Takes one step, and returns all that the viewer then observes.
+fn advance<World: System>(
+  edit world: World,
+  viewer: World.Viewer,
+  action: World.Action,
+) -> List<Observation> {
+  outcome = attempt(edit world, action)
+  world.observe_step(viewer, action, outcome) + world.observe_world(viewer)
+}
+
+fn attempt<World: System>(
+  edit world: World,
+  action: World.Action,
+) -> Outcome<World.Reply, World.Failure> {
+  :replied(world.step(action) catch failure { return :failed(failure) })
+}

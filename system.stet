@@ -1,0 +1,42 @@
+// What a developer tells the package about her system.
+
+part of telltale
+
+// One thing that a viewer sees. A reply or an error is the text that would reach her, since values
+// that are equal can still look different, as two Maps do when their entries are in another order.
+pub type Observation = reply(Text) | error(Text) | count(name: Text, value: Int)
+
+// How a step ended. A failure is compared like a reply, and the script goes on after it.
+pub type Outcome<Reply, Failure> = replied(Reply) | failed(Failure)
+
+// What a viewer observes if she's sent the whole reply or failure, as it prints.
+pub fn Outcome.observation<Reply: Shown, Failure: Shown>(self) -> Observation {
+  match self {
+    :replied(reply) => :reply("{reply}")
+    :failed(failure) => :error("{failure}")
+  }
+}
+
+// A value of this type is a world: all of the system's state. No member can reach a port that it
+// doesn't provide itself, so a difference between two runs can only come from their worlds.
+pub trait System: Copy + Owned {
+  type Viewer: Copy + Owned + Shown
+  type Action: Copy + Owned + Shown
+  type Reply
+  type Failure
+
+  // Carries out one action, for whoever makes it.
+  step(edit self, action: Self.Action) -> Self.Reply fails Self.Failure uses nothing
+
+  // What the viewer sees of a step that has just been taken, which may be someone else's.
+  observe_step(
+    self,
+    viewer: Self.Viewer,
+    action: Self.Action,
+    outcome: Outcome<Self.Reply, Self.Failure>,
+  ) -> List<Observation> uses nothing
+
+  // What the viewer can see at any time, such as a dashboard's counts. It's read at the start, and
+  // after each step.
+  observe_world(self, _viewer: Self.Viewer) -> List<Observation> uses nothing { [] }
+}
