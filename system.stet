@@ -24,6 +24,7 @@ pub trait System: Copy + Owned {
   type Action: Copy + Owned + Shown
   type Reply
   type Failure
+  type Known: Equal
 
   // Carries out one action, for whoever makes it.
   step(edit self, action: Self.Action) -> Self.Reply fails Self.Failure uses nothing
@@ -39,4 +40,11 @@ pub trait System: Copy + Owned {
   // What the viewer can see at any time, such as a dashboard's counts. It's read at the start, and
   // after each step.
   observe_world(self, _viewer: Self.Viewer) -> List<Observation> uses nothing { [] }
+
+  // Everything in this world that the viewer may know. Paired worlds have to start out equal in it.
+  may_know(self, viewer: Self.Viewer) -> Self.Known uses nothing
+
+  // The facts that depend on hidden data, but that the viewer is told on purpose, such as an
+  // auction's winner once it has closed. They're read at the start, and after each step.
+  published(self, _viewer: Self.Viewer) -> List<Text> uses nothing { [] }
 }

@@ -3,4 +3,4 @@
 
 pub module
 
-part system, run
+part system, run, compare

@@ -4,11 +4,16 @@
 import telltale { Observation, Outcome, System }
 
 pub type Tenant = ann | bo | cy
-pub type Action = store(Tenant) | look(Tenant) | clear_cache
+pub type Action = store(Tenant) | look(Tenant) | clear_cache | publish_total
 pub type Flaw = shared_ids | shared_quota | shared_count | shared_cache
 pub type Refusal = full
 
-pub data Lockers { items: [Int; 3] = [0, 0, 0], flaw: Flaw? = none, cache: Int? = none }
+pub data Lockers {
+  items: [Int; 3] = [0, 0, 0],
+  flaw: Flaw? = none,
+  cache: Int? = none,
+  is_total_public: Bool = false,
+}
 
 const quota = 4
 
@@ -34,6 +39,10 @@ pub Lockers is System {
         @cache = none
         "cleared"
       }
+      :publish_total => {
+        @is_total_public = true
+        "published"
+      }
     }
   }
 
@@ -47,6 +56,13 @@ pub Lockers is System {
   }
 
   fn observe_world(self, viewer: Tenant) -> List<Observation> {
-    [:count("items", @held(viewer, :shared_count))]
+    own: List<Observation> = [:count("items", @held(viewer, :shared_count))]
+    if @is_total_public { own + [:count("total", @items.sum())] } else { own }
+  }
+
+  fn may_know(self, viewer: Tenant) -> Int { @items[Int(viewer)] }
+
+  fn published(self, _viewer: Tenant) -> List<Text> {
+    if @is_total_public { ["{@items.sum()} in all"] } else { [] }
   }
 }
