@@ -21,6 +21,28 @@ pub fn compare<World: System>(
   viewer: World.Viewer,
   script: [World.Action],
 ) -> Comparison {
+  claim (result is :not_hidden)
+    == (original.published(viewer) == changed.published(viewer)
+      and original.may_know(viewer) != changed.may_know(viewer))
+
+  claim if result is :same(_) {
+    agrees_before(original, changed, viewer, script, script.size + 1)
+  }
+
+  claim if result is :leaked(step) { first_leaks_at(original, changed, viewer, script, step) }
+  claim if result is :discarded(step) {
+    step <= script.size
+      and agrees_before(original, changed, viewer, script, step)
+      and not publishes_same_at(original, changed, viewer, script, step)
+  }
+
+  // No leak is missed, and two copies of one world are never said to leak.
+  claim every step in 0..=script.size {
+    if first_leaks_at(original, changed, viewer, script, step) { result is :leaked(_) }
+  }
+
+  claim if identical(original, changed) { result is not :leaked(_) }
+
   // This comes before may_know, which can include the published facts.
   if original.published(viewer) != changed.published(viewer) { return :discarded(0) }
   if original.may_know(viewer) != changed.may_know(viewer) { return :not_hidden }
@@ -30,6 +52,10 @@ pub fn compare<World: System>(
 
   var left = copy original, right = copy changed, observations = at_start.size
   for done, action in script {
+    invariant identical(left, world_at(original, script, done))
+    invariant identical(right, world_at(changed, script, done))
+    invariant agrees_before(original, changed, viewer, script, done + 1)
+
     seen_left = advance(edit left, viewer, action)
     seen_right = advance(edit right, viewer, action)
 

@@ -16,8 +16,17 @@ pub fn run<World: System>(
   viewer: World.Viewer,
   script: [World.Action],
 ) -> Run<World> {
+  claim identical(result.start, start) and result.observations.size == script.size + 1
+  claim every step, seen in result.observations { seen == seen_at(start, viewer, script, step) }
+
   var world = copy start, observations: List<List<Observation>> = [start.observe_world(viewer)]
-  for action in script { observations.push(advance(edit world, viewer, action)) }
+  for done, action in script {
+    invariant identical(world, world_at(start, script, done)) and observations.size == done + 1
+    invariant every step, seen in observations { seen == seen_at(start, viewer, script, step) }
+
+    observations.push(advance(edit world, viewer, action))
+  }
+
   Run { start, observations }
 }
 

@@ -3,4 +3,4 @@
 
 pub module
 
-part system, run, compare
+part system, run, compare, terms

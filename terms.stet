@@ -1,0 +1,92 @@
+// The terms that the claims are written in. They call only the developer's own functions, and
+// replay the script from its start for each question, so they share no code with what they check.
+
+part of telltale
+
+// The world once this many of the script's actions have been taken.
+spec fn world_at<World: System>(start: World, script: [World.Action], step: Int) -> World {
+  if step <= 0 or step > script.size { return start }
+  world_after(world_at(start, script, step - 1), script[step - 1])
+}
+
+// What the viewer observes at a step.
+spec fn seen_at<World: System>(
+  start: World,
+  viewer: World.Viewer,
+  script: [World.Action],
+  step: Int,
+) -> List<Observation> {
+  if step <= 0 or step > script.size { return start.observe_world(viewer) }
+  seen_after(world_at(start, script, step - 1), viewer, script[step - 1])
+}
+
+spec fn looks_same_at<World: System>(
+  a: World,
+  b: World,
+  viewer: World.Viewer,
+  script: [World.Action],
+  step: Int,
+) -> Bool {
+  seen_at(a, viewer, script, step) == seen_at(b, viewer, script, step)
+}
+
+spec fn publishes_same_at<World: System>(
+  a: World,
+  b: World,
+  viewer: World.Viewer,
+  script: [World.Action],
+  step: Int,
+) -> Bool {
+  world_at(a, script, step).published(viewer) == world_at(b, script, step).published(viewer)
+}
+
+// Whether the observations and the published facts are the same at every step before this one.
+spec fn agrees_before<World: System>(
+  a: World,
+  b: World,
+  viewer: World.Viewer,
+  script: [World.Action],
+  step: Int,
+) -> Bool {
+  every earlier in 0..step {
+    looks_same_at(a, b, viewer, script, earlier)
+      and publishes_same_at(a, b, viewer, script, earlier)
+  }
+}
+
+// Whether two worlds start the same in all that the viewer may know, first look different to her at
+// this step, and have published the same facts up to and including it.
+spec fn first_leaks_at<World: System>(
+  a: World,
+  b: World,
+  viewer: World.Viewer,
+  script: [World.Action],
+  step: Int,
+) -> Bool {
+  0 <= step <= script.size
+    and a.may_know(viewer) == b.may_know(viewer)
+    and agrees_before(a, b, viewer, script, step)
+    and publishes_same_at(a, b, viewer, script, step)
+    and not looks_same_at(a, b, viewer, script, step)
+}
+
+// These two are ordinary functions, since a spec function can't edit a world. No code calls them.
+
+fn world_after<World: System>(before: World, action: World.Action) -> World {
+  var world = copy before
+  _ = world.step(action) catch _ { return world }
+  world
+}
+
+fn seen_after<World: System>(
+  before: World,
+  viewer: World.Viewer,
+  action: World.Action,
+) -> List<Observation> {
+  var world = copy before
+  reply = world.step(action) catch failure {
+    return world.observe_step(viewer, action, :failed(failure)) + world.observe_world(viewer)
+  }
+
+  world.observe_step(viewer, action, :replied(reply)) + world.observe_world(viewer)
+}
