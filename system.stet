@@ -22,6 +22,7 @@ pub fn Outcome.observation<Reply: Shown, Failure: Shown>(self) -> Observation {
 pub trait System: Copy + Owned {
   type Viewer: Copy + Owned + Shown
   type Action: Copy + Owned + Shown
+  type Change: Copy + Owned + Equal + Shown
   type Reply
   type Failure
   type Known: Equal
@@ -47,4 +48,11 @@ pub trait System: Copy + Owned {
   // The facts that depend on hidden data, but that the viewer is told on purpose, such as an
   // auction's winner once it has closed. They're read at the start, and after each step.
   published(self, _viewer: Self.Viewer) -> List<Text> uses nothing { [] }
+
+  // The ways to vary what's hidden from the viewer in this world. It's asked again of a world that
+  // has been changed, so that changes can be combined.
+  hidden_changes(self, viewer: Self.Viewer) -> List<Self.Change> uses nothing
+
+  // Makes one of the changes that hidden_changes lists for this world.
+  apply(edit self, change: Self.Change) uses nothing
 }

@@ -3,4 +3,4 @@
 
 pub module
 
-part system, run, compare, terms
+part system, run, compare, search, terms

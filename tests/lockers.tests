@@ -5,6 +5,7 @@ import telltale { Observation, Outcome, System }
 
 pub type Tenant = ann | bo | cy
 pub type Action = store(Tenant) | look(Tenant) | clear_cache | publish_total
+pub type Change = add(Tenant) | remove(Tenant)
 pub type Flaw = shared_ids | shared_quota | shared_count | shared_cache
 pub type Refusal = full
 
@@ -64,5 +65,26 @@ pub Lockers is System {
 
   fn published(self, _viewer: Tenant) -> List<Text> {
     if @is_total_public { ["{@items.sum()} in all"] } else { [] }
+  }
+
+  fn hidden_changes(self, viewer: Tenant) -> List<Change> {
+    var changes = List<Change>()
+    for tenant in Tenant.all {
+      if tenant == viewer { continue }
+      changes.push(:add(tenant))
+      if @items[Int(tenant)] > 0 { changes.push(:remove(tenant)) }
+    }
+
+    changes
+  }
+
+  fn apply(edit self, change: Change) {
+    match change {
+      :add(tenant) => @items[Int(tenant)] += 1
+      :remove(tenant) => {
+        if @items[Int(tenant)] == 0 { panic("this change wasn't offered") }
+        @items[Int(tenant)] -= 1
+      }
+    }
   }
 }
