@@ -3,16 +3,15 @@
 // Removes items for as long as `holds` stays true of the rest, which keep their order. No one item
 // can be removed from the result, though a shorter list may exist.
 pub fn reduce<T: Copy + Owned>(items: [T], holds: pure fn([T]) -> Bool) -> List<T> {
-  claim if holds(items) { holds(result) }
   claim every at in 0..result.size { not holds(without(result, at, at + 1)) }
   claim result.size <= items.size
-  claim if result.size == items.size { identical(result, items) }
+  claim if result.size == items.size { identical(result, items) } else { holds(result) }
 
   // Wide cuts come first, since most of a long list is usually irrelevant.
   var kept = copy items, width = max(items.size / 2, 1)
   loop {
-    invariant if holds(items) { holds(kept) }
-    invariant kept.size <= items.size and if kept.size == items.size { identical(kept, items) }
+    invariant kept.size <= items.size
+    invariant if kept.size == items.size { identical(kept, items) } else { holds(kept) }
     decreases kept.size + width
 
     size_before = kept.size
@@ -26,17 +25,16 @@ pub fn reduce<T: Copy + Owned>(items: [T], holds: pure fn([T]) -> Bool) -> List<
 // only there for a later one can't go until that one has.
 fn sweep<T: Copy + Owned>(items: [T], width: Size, holds: pure fn([T]) -> Bool) -> List<T> {
   require width > 0
-  claim if holds(items) { holds(result) }
   claim result.size <= items.size
-  claim if result.size == items.size { identical(result, items) }
+  claim if result.size == items.size { identical(result, items) } else { holds(result) }
   claim if result.size == items.size and width == 1 {
     every at in 0..items.size { not holds(without(items, at, at + 1)) }
   }
 
   var kept = copy items, end = items.size
   while end > 0 {
-    invariant end <= kept.size <= items.size and if holds(items) { holds(kept) }
-    invariant if kept.size == items.size { identical(kept, items) }
+    invariant end <= kept.size <= items.size
+    invariant if kept.size == items.size { identical(kept, items) } else { holds(kept) }
     invariant if kept.size == items.size and width == 1 {
       every at in end..items.size { not holds(without(items, at, at + 1)) }
     }

@@ -16,8 +16,7 @@ pub fn run<World: System>(
   viewer: World.Viewer,
   script: [World.Action],
 ) -> Run<World> {
-  claim identical(result.start, start) and result.observations.size == script.size + 1
-  claim every step, seen in result.observations { seen == seen_at(start, viewer, script, step) }
+  claim identical(result.start, start) and is_record_of(result, viewer, script)
 
   var world = copy start, observations: List<List<Observation>> = [start.observe_world(viewer)]
   for done, action in script {

@@ -20,6 +20,17 @@ spec fn seen_at<World: System>(
   seen_after(world_at(start, script, step - 1), viewer, script[step - 1])
 }
 
+// Whether a Run holds exactly what the viewer observes when its world runs this script.
+spec fn is_record_of<World: System>(
+  record: Run<World>,
+  viewer: World.Viewer,
+  script: [World.Action],
+) -> Bool {
+  record.observations.size == script.size + 1 and every step, seen in record.observations {
+    seen == seen_at(record.start, viewer, script, step)
+  }
+}
+
 spec fn looks_same_at<World: System>(
   a: World,
   b: World,
@@ -68,6 +79,24 @@ spec fn first_leaks_at<World: System>(
     and agrees_before(a, b, viewer, script, step)
     and publishes_same_at(a, b, viewer, script, step)
     and not looks_same_at(a, b, viewer, script, step)
+}
+
+// Whether a Leak's fields all tell the truth about its two worlds.
+spec fn Leak.is_real(self) -> Bool {
+  first_leaks_at(@original.start, @changed.start, @viewer, @script, @step)
+    and identical(@changed.start, vary(@original.start, @changes))
+    and is_record_of(@original, @viewer, @script)
+    and is_record_of(@changed, @viewer, @script)
+}
+
+// Whether leaving out any one action or change would lose the leak.
+spec fn Leak.is_reduced(self) -> Bool {
+  (every at in 0..@script.size {
+    not leaks(@original.start, @changed.start, @viewer, without(@script, at, at + 1))
+  })
+    and every at in 0..@changes.size {
+      not leaks_through(@original.start, without(@changes, at, at + 1), @viewer, @script)
+    }
 }
 
 // These two are ordinary functions, since a spec function can't edit a world. No code calls them.
