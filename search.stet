@@ -34,17 +34,18 @@ fn search<World: System>(
   script: [World.Action],
   max_changes: MaxChanges,
 ) -> Search<World.Change> fails NotHidden {
+  claim if succeeds and result.first_leak is some(changes) {
+    leaks(start, vary(start, changes), viewer, script)
+  }
+
   // Sequences are kept and not their worlds, which may be large.
   var found = Search<World.Change> {}, sequences: List<List<World.Change>> = [[]]
   for size in 1..=max_changes {
     var longer = List<List<World.Change>>()
     for earlier in sequences {
-      before = vary(start, earlier)
-      for change in before.hidden_changes(viewer) {
-        var changed = copy before
-        changed.apply(change)
+      for change in vary(start, earlier).hidden_changes(viewer) {
         changes = earlier + [change]
-        match compare(start, changed, viewer, script) {
+        match compare(start, vary(start, changes), viewer, script) {
           :same(observations) => {
             found.counts.same += 1
             if observations > 0 { found.has_observed = true }

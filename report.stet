@@ -1,0 +1,62 @@
+// Checking every viewer, and what's found for each.
+
+part of telltale
+
+// One finding for each viewer, in the order that they were given.
+pub data Report<World: System> { findings: List<Finding<World>> }
+
+pub data Finding<World: System> { viewer: World.Viewer, counts: Counts, verdict: Verdict<World> }
+
+// If several pairs leaked, the leak is reduced from the first with the fewest changes.
+pub type Verdict<World: System> = no_leak | leak(Leak<World>) | inconclusive(Gap)
+
+// Why a viewer's pairs couldn't have shown a leak, or weren't followed to the end of the script.
+pub type Gap = no_changes | all_discarded | nothing_observed
+
+// For each viewer, pairs `start` with every world that up to `max_changes` of her hidden changes
+// lead to, and runs the script in both.
+pub fn check<World: System>(
+  start: World,
+  viewers: [World.Viewer],
+  script: [World.Action],
+  max_changes: MaxChanges = 2,
+) -> Report<World> fails NotHidden {
+  var findings = List<Finding<World>>()
+  for viewer in viewers {
+    findings.push(check_viewer(start, viewer, script, max_changes))
+  }
+
+  Report { findings }
+}
+
+// Whether there were viewers, and each one's pairs were really compared and showed no leak.
+pub fn Report.is_clean(self) -> Bool {
+  not @findings.is_empty() and @findings.all(finding => finding.verdict is :no_leak)
+}
+
+fn check_viewer<World: System>(
+  start: World,
+  viewer: World.Viewer,
+  script: [World.Action],
+  max_changes: MaxChanges,
+) -> Finding<World> fails NotHidden {
+  found = search(start, viewer, script, max_changes)
+  verdict: Verdict<World> = if found.first_leak is some(changes) {
+    :leak(reduce_leak(start, changes, viewer, script))
+  } else if found.gap() is some(gap) {
+    :inconclusive(gap)
+  } else {
+    :no_leak
+  }
+
+  Finding { viewer, counts: found.counts, verdict }
+}
+
+// What keeps a search that found no leak from counting as a pass.
+fn Search.gap(self) -> Gap? {
+  if @counts.same == 0 {
+    return if @counts.discarded == 0 { :no_changes } else { :all_discarded }
+  }
+
+  if @has_observed { none } else { :nothing_observed }
+}

@@ -1,0 +1,92 @@
+import telltale { Counts, NotHidden, Observation, Outcome, System }
+import ./lockers { Action, Flaw, Lockers, Tenant }
+
+const busy_day: List<Action> = [
+  :store(:bo),
+  :look(:ann),
+  :look(:bo),
+  :store(:bo),
+  :clear_cache,
+  :store(:cy),
+  :store(:bo),
+]
+
+test "sound lockers are clean for every viewer" {
+  report = telltale.check(Lockers {}, Tenant.all, busy_day)
+  expect report.is_clean()
+  expect report.findings.map(finding => finding.viewer) == [:ann, :bo, :cy]
+  expect report.findings.all(finding => finding.counts == Counts { same: 8 })
+}
+
+test "every flaw is found" {
+  report = telltale.check(Lockers { flaw: each(Flaw.all) }, [Tenant.bo], busy_day)
+  expect not report.is_clean()
+  expect report.findings[0].verdict is :leak(leak) and leak.changes == [:add(:ann)]
+}
+
+test "one viewer's leak spoils the report, and leaves the others' findings alone" {
+  report = telltale.check(Lockers { flaw: :shared_cache }, Tenant.all, busy_day)
+  expect not report.is_clean()
+  expect report.findings.map(finding => finding.verdict is :no_leak) == [true, false, true]
+}
+
+test "discarded pairs are counted apart, and the rest still give a verdict" {
+  start = Lockers { items: [1, 0, 0], is_total_public: true }
+  report = telltale.check(start, [Tenant.bo], busy_day)
+  expect report.is_clean()
+  expect report.findings[0].counts == Counts { same: 5, discarded: 7 }
+}
+
+test "discarding every pair isn't a pass" {
+  report = telltale.check(Lockers {}, [Tenant.bo], [:publish_total], max_changes: 1)
+  expect not report.is_clean()
+  expect report.findings[0].verdict is :inconclusive(:all_discarded)
+  expect report.findings[0].counts == Counts { discarded: 2 }
+}
+
+test "checking no viewer isn't a pass" {
+  expect not telltale.check(Lockers {}, List<Tenant>(), busy_day).is_clean()
+}
+
+// A description with mistakes in it. It can't fail, and has only the members that it must.
+data Careless { known: Int = 0, offers: List<Int> }
+
+Careless is System {
+  fn step(edit self, _action: Int) -> Text { "done" }
+
+  fn observe_step(
+    self,
+    _viewer: Text,
+    _action: Int,
+    outcome: Outcome<Text, Self.Failure>,
+  ) -> List<Observation> {
+    [outcome.observation()]
+  }
+
+  fn may_know(self, _viewer: Text) -> Int { @known / 10 }
+  fn hidden_changes(self, _viewer: Text) -> List<Int> { @offers }
+  fn apply(edit self, change: Int) { @known += change }
+}
+
+test "having no change to try isn't a pass" {
+  report = telltale.check(Careless { offers: [] }, ["bo"], [1], max_changes: Int.max_value())
+  expect report.findings[0].verdict is :inconclusive(:no_changes) and not report.is_clean()
+}
+
+test "observing nothing isn't a pass" {
+  report = telltale.check(Careless { offers: [1] }, ["bo"], [])
+  expect report.findings[0].verdict is :inconclusive(:nothing_observed) and not report.is_clean()
+  expect telltale.check(Careless { offers: [1] }, ["bo"], [1]).is_clean()
+}
+
+test "a change to what the viewer may know is refused, even if it takes two" {
+  expect telltale.check(Careless { offers: [1, 10] }, ["bo"], [1]) fails NotHidden {
+    viewer: "bo",
+    change: "10",
+  }
+
+  expect telltale.check(Careless { offers: [1, 6] }, ["bo"], [1]) fails NotHidden {
+    viewer: "bo",
+    change: "6, then 6",
+  }
+}
