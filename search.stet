@@ -6,7 +6,14 @@ part of telltale
 pub type MaxChanges = Int where it >= 1
 
 // How many pairs ended in each way.
-pub data Counts { same: Int = 0, discarded: Int = 0, leaked: Int = 0 }
+pub data Counts {
+  same: Size = 0,
+  leaked: Size = 0,
+  discarded: Size = 0,
+
+  // Pairs whose changes did nothing, or undid each other. That they look the same shows nothing.
+  unchanged: Size = 0,
+}
 
 // A mistake in the System: hidden_changes offered a change to something that may_know includes.
 pub data NotHidden { viewer: Text, change: Text }
@@ -45,7 +52,11 @@ fn search<World: System>(
     for earlier in sequences {
       for change in vary(start, earlier).hidden_changes(viewer) {
         changes = earlier + [change]
-        match compare(start, vary(start, changes), viewer, script) {
+        changed = vary(start, changes)
+
+        // Equal worlds are run too, since == overlooks some things, such as a Map's order.
+        match compare(start, changed, viewer, script) {
+          :same(_) if changed == start => found.counts.unchanged += 1
           :same(observations) => {
             found.counts.same += 1
             if observations > 0 { found.has_observed = true }

@@ -19,7 +19,7 @@ pub fn Outcome.observation<Reply: Shown, Failure: Shown>(self) -> Observation {
 
 // A value of this type is a world: all of the system's state. No member can reach a port that it
 // doesn't provide itself, so a difference between two runs can only come from their worlds.
-pub trait System: Copy + Owned {
+pub trait System: Copy + Owned + Equal {
   type Viewer: Copy + Owned + Shown
   type Action: Copy + Owned + Shown
   type Change: Copy + Owned + Equal + Shown

@@ -4,8 +4,9 @@ test "each change is tried alone, and then after each other" {
   start = Lockers { items: [1, 0, 0] }
   expect search(start, :bo, [:look(:bo)], 1).counts == Counts { same: 3 }
 
-  // Three changes are on offer after add(ann), two after remove(ann), and four after add(cy).
-  expect search(start, :bo, [:look(:bo)], 2).counts == Counts { same: 3 + 9 }
+  // Three changes are on offer after add(ann), two after remove(ann), and four after add(cy). One
+  // of each undoes the first.
+  expect search(start, :bo, [:look(:bo)], 2).counts == Counts { same: 3 + 6, unchanged: 3 }
 }
 
 test "a leak that takes two changes is missed by one" {
@@ -17,7 +18,7 @@ test "a leak that takes two changes is missed by one" {
 test "two changes that are each discarded can leak together" {
   start = Lockers { items: [1, 0, 0], flaw: :shared_cache, is_total_public: true }
   found = search(start, :bo, [:look(:ann), :look(:bo)], 2)
-  expect found.counts == Counts { same: 3, discarded: 7, leaked: 2 }
+  expect found.counts == Counts { leaked: 2, discarded: 7, unchanged: 3 }
   expect found.first_leak == [:remove(:ann), :add(:cy)]
 }
 

@@ -15,7 +15,7 @@ test "sound lockers are clean for every viewer" {
   report = telltale.check(Lockers {}, Tenant.all, busy_day)
   expect report.is_clean()
   expect report.findings.map(finding => finding.viewer) == [:ann, :bo, :cy]
-  expect report.findings.all(finding => finding.counts == Counts { same: 8 })
+  expect report.findings.all(finding => finding.counts == Counts { same: 6, unchanged: 2 })
 }
 
 test "every flaw is found" {
@@ -34,7 +34,7 @@ test "discarded pairs are counted apart, and the rest still give a verdict" {
   start = Lockers { items: [1, 0, 0], is_total_public: true }
   report = telltale.check(start, [Tenant.bo], busy_day)
   expect report.is_clean()
-  expect report.findings[0].counts == Counts { same: 5, discarded: 7 }
+  expect report.findings[0].counts == Counts { same: 2, discarded: 7, unchanged: 3 }
 }
 
 test "discarding every pair isn't a pass" {
@@ -89,4 +89,44 @@ test "a change to what the viewer may know is refused, even if it takes two" {
     viewer: "bo",
     change: "6, then 6",
   }
+}
+
+test "a change that does nothing isn't a pass" {
+  finding = telltale.check(Careless { offers: [0] }, ["bo"], [1]).findings[0]
+  expect finding.verdict is :inconclusive(:no_changes) and finding.counts == Counts { unchanged: 2 }
+}
+
+test "undoing a discarded change isn't a pass" {
+  finding = telltale.check(Lockers { is_total_public: true }, [Tenant.bo], busy_day).findings[0]
+  expect finding.verdict is :inconclusive(:all_discarded)
+  expect finding.counts == Counts { discarded: 6, unchanged: 2 }
+}
+
+// Moving a key to the end of a Map leaves it equal, but changes how it's listed.
+data Listing { sizes: Map<Text, Int> }
+
+Listing is System {
+  fn step(edit self, _action: Int) -> Map<Text, Int> { @sizes }
+
+  fn observe_step(
+    self,
+    _viewer: Text,
+    _action: Int,
+    outcome: Outcome<Map<Text, Int>, Self.Failure>,
+  ) -> List<Observation> {
+    [outcome.observation()]
+  }
+
+  fn may_know(self, _viewer: Text) -> Map<Text, Int> { @sizes }
+  fn hidden_changes(self, _viewer: Text) -> List<Text> { @sizes.keys() }
+
+  fn apply(edit self, key: Text) {
+    size = @sizes.swap_remove(key) else panic("this change wasn't offered")
+    @sizes[key] = size
+  }
+}
+
+test "worlds that are equal are still run, so a hidden order can leak" {
+  report = telltale.check(Listing { sizes: Map.of_pairs([("a", 1), ("b", 2)]) }, ["bo"], [1])
+  expect report.findings[0].verdict is :leak(leak) and leak.changes == ["a"]
 }
