@@ -21,8 +21,20 @@ pub fn check<World: System>(
   script: [World.Action],
   max_changes: MaxChanges = 2,
 ) -> Report<World> fails NotHidden {
+  claim if succeeds { result.findings.size == viewers.size }
+  claim if succeeds {
+    every at, finding in result.findings {
+      finding.is_right(start, viewers[at], script, max_changes)
+    }
+  }
+
   var findings = List<Finding<World>>()
-  for viewer in viewers {
+  for done, viewer in viewers {
+    invariant findings.size == done
+    invariant every at, finding in findings {
+      finding.is_right(start, viewers[at], script, max_changes)
+    }
+
     findings.push(check_viewer(start, viewer, script, max_changes))
   }
 
@@ -40,6 +52,8 @@ fn check_viewer<World: System>(
   script: [World.Action],
   max_changes: MaxChanges,
 ) -> Finding<World> fails NotHidden {
+  claim if succeeds { result.is_right(start, viewer, script, max_changes) }
+
   found = search(start, viewer, script, max_changes)
   verdict: Verdict<World> = if found.first_leak is some(changes) {
     :leak(reduce_leak(start, changes, viewer, script))

@@ -41,53 +41,143 @@ fn search<World: System>(
   script: [World.Action],
   max_changes: MaxChanges,
 ) -> Search<World.Change> fails NotHidden {
-  claim if succeeds and result.first_leak is some(changes) {
-    leaks(start, vary(start, changes), viewer, script)
-  }
+  claim if succeeds { is_sound(result, start, viewer, script) }
+  claim if succeeds and result.first_leak is none { none_leaks(start, viewer, script, max_changes) }
 
-  // Sequences are kept and not their worlds, which may be large.
-  var found = Search<World.Change> {}, sequences: List<List<World.Change>> = [[]]
-  for size in 1..=max_changes {
-    var longer = List<List<World.Change>>()
-    for earlier in sequences {
-      for change in vary(start, earlier).hidden_changes(viewer) {
-        changes = earlier + [change]
-        changed = vary(start, changes)
+  // Sequences are kept and not their worlds, which may be large. The longest are by far the most,
+  // so they're never all held at once.
+  var found = Search<World.Change> {}, shorter: List<List<World.Change>> = [[]], size = 1
+  loop {
+    invariant 1 <= size <= max_changes and is_sound(found, start, viewer, script)
+    invariant if found.first_leak is none { none_leaks(start, viewer, script, size - 1) }
+    invariant has_all_on_offer(shorter, start, viewer, size - 1)
+    decreases max_changes - size
 
-        // Equal worlds are run too, since == overlooks some things, such as a Map's order.
-        match compare(start, changed, viewer, script) {
-          :same(_) if changed == start => found.counts.unchanged += 1
-          :same(observations) => {
-            found.counts.same += 1
-            if observations > 0 { found.has_observed = true }
-          }
-          :leaked(_) => {
-            found.counts.leaked += 1
-            if found.first_leak is none { found.first_leak = changes }
-          }
-          :discarded(_) => found.counts.discarded += 1
-          :not_hidden => fail NotHidden { viewer: "{viewer}", change: describe(changes) }
-        }
-
-        // A pair that was discarded is extended too, since another change may restore its facts.
-        if size < max_changes { longer.push(changes) }
+    for done, earlier in shorter {
+      invariant is_sound(found, start, viewer, script)
+      invariant if found.first_leak is none {
+        none_leaks(start, viewer, script, size - 1)
+          and every tried in shorter[..done] { no_extension_leaks(start, tried, viewer, script) }
       }
+
+      try_extensions(edit found, start, earlier, viewer, script)
     }
 
-    if longer.is_empty() { break }
-    sequences = longer
+    prove if found.first_leak is none { none_leaks(start, viewer, script, size) }
+    if size == max_changes { return found }
+
+    // A pair that was discarded is extended too, since another change may restore its facts.
+    shorter = extend_all(start, shorter, viewer)
+    if shorter.is_empty() { return found }
+    size += 1
+  }
+}
+
+// Runs a pair for each change that's on offer after the earlier ones.
+fn try_extensions<World: System>(
+  edit found: Search<World.Change>,
+  start: World,
+  earlier: [World.Change],
+  viewer: World.Viewer,
+  script: [World.Action],
+) fails NotHidden {
+  claim if is_sound(old found, start, viewer, script) { is_sound(found, start, viewer, script) }
+  claim if succeeds and found.first_leak is none {
+    old found.first_leak is none and no_extension_leaks(start, earlier, viewer, script)
   }
 
-  found
+  for change in vary(start, earlier).hidden_changes(viewer) {
+    changes = earlier + [change]
+    changed = vary(start, changes)
+
+    // Equal worlds are run too, since == overlooks some things, such as a Map's order.
+    match compare(start, changed, viewer, script) {
+      :same(_) if changed == start => found.counts.unchanged += 1
+      :same(observations) => {
+        found.counts.same += 1
+        if observations > 0 { found.has_observed = true }
+      }
+      :leaked(_) => {
+        found.counts.leaked += 1
+        if found.first_leak is none { found.first_leak = changes }
+      }
+      :discarded(_) => found.counts.discarded += 1
+      :not_hidden => fail NotHidden { viewer: "{viewer}", change: describe(changes) }
+    }
+  }
+}
+
+// Follows each sequence with each change that's then on offer.
+fn extend_all<World: System>(
+  start: World,
+  sequences: [List<World.Change>],
+  viewer: World.Viewer,
+) -> List<List<World.Change>> {
+  claim every earlier in sequences {
+    every change in varied(start, earlier).hidden_changes(viewer) {
+      is_among(earlier + [change], result)
+    }
+  }
+
+  var longer = List<List<World.Change>>()
+  for earlier in sequences {
+    for change in vary(start, earlier).hidden_changes(viewer) { longer.push(earlier + [change]) }
+  }
+
+  longer
 }
 
 // The world that a sequence of changes leads to.
 fn vary<World: System>(start: World, changes: [World.Change]) -> World {
+  claim identical(result, varied(start, changes))
+
   var world = copy start
-  for change in changes { world.apply(change) }
+  for done, change in changes {
+    invariant identical(world, varied(start, changes[..done]))
+
+    world.apply(change)
+  }
+
   world
 }
 
 fn describe<Change: Shown>(changes: [Change]) -> Text {
   changes.map(change => "{change}").join(", then ")
+}
+
+// Whether a leak is kept exactly if one was counted, and really is one.
+spec fn is_sound<World: System>(
+  found: Search<World.Change>,
+  start: World,
+  viewer: World.Viewer,
+  script: [World.Action],
+) -> Bool {
+  (found.first_leak is none) == (found.counts.leaked == 0)
+    and if found.first_leak is some(changes) {
+      leaks(start, varied(start, changes), viewer, script)
+    }
+}
+
+spec fn no_extension_leaks<World: System>(
+  start: World,
+  earlier: [World.Change],
+  viewer: World.Viewer,
+  script: [World.Action],
+) -> Bool {
+  every change in varied(start, earlier).hidden_changes(viewer) {
+    not leaks(start, varied(start, earlier + [change]), viewer, script)
+  }
+}
+
+spec fn has_all_on_offer<World: System>(
+  sequences: [List<World.Change>],
+  start: World,
+  viewer: World.Viewer,
+  size: Int,
+) -> Bool {
+  every changes: List<World.Change> {
+    if 0 <= size <= changes.size and is_on_offer(start, changes, viewer) {
+      is_among(changes[..size], sequences)
+    }
+  }
 }

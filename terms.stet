@@ -84,7 +84,7 @@ spec fn first_leaks_at<World: System>(
 // Whether a Leak's fields all tell the truth about its two worlds.
 spec fn Leak.is_real(self) -> Bool {
   first_leaks_at(@original.start, @changed.start, @viewer, @script, @step)
-    and identical(@changed.start, vary(@original.start, @changes))
+    and identical(@changed.start, varied(@original.start, @changes))
     and is_record_of(@original, @viewer, @script)
     and is_record_of(@changed, @viewer, @script)
 }
@@ -99,7 +99,60 @@ spec fn Leak.is_reduced(self) -> Bool {
     }
 }
 
-// These two are ordinary functions, since a spec function can't edit a world. No code calls them.
+// Whether a finding is about this viewer, and its verdict is borne out.
+spec fn Finding.is_right(
+  self,
+  start: World,
+  viewer: World.Viewer,
+  script: [World.Action],
+  max_changes: Int,
+) -> Bool {
+  identical(@viewer, viewer) and match @verdict {
+    :leak(leak) => identical(leak.viewer, viewer)
+      and identical(leak.original.start, start)
+      and leak.is_real()
+      and leak.is_reduced()
+    :no_leak =>
+      none_leaks(start, viewer, script, max_changes) and @counts.leaked == 0 and @counts.same > 0
+    :inconclusive(_) => none_leaks(start, viewer, script, max_changes) and @counts.leaked == 0
+  }
+}
+
+// Whether no sequence of up to this many of the changes on offer leaks.
+spec fn none_leaks<World: System>(
+  start: World,
+  viewer: World.Viewer,
+  script: [World.Action],
+  max_changes: Int,
+) -> Bool {
+  every changes: List<World.Change> {
+    if 1 <= changes.size <= max_changes and is_on_offer(start, changes, viewer) {
+      not leaks(start, varied(start, changes), viewer, script)
+    }
+  }
+}
+
+spec fn is_on_offer<World: System>(
+  start: World,
+  changes: [World.Change],
+  viewer: World.Viewer,
+) -> Bool {
+  every at, change in changes {
+    is_among(change, varied(start, changes[..at]).hidden_changes(viewer))
+  }
+}
+
+// The world once these changes have been made.
+spec fn varied<World: System>(start: World, changes: [World.Change]) -> World {
+  last = changes.last() else return start
+  world_with(varied(start, changes[..changes.size - 1]), last)
+}
+
+spec fn is_among<T: Exact>(item: T, items: [T]) -> Bool {
+  any other in items { identical(other, item) }
+}
+
+// These are ordinary functions, since a spec function can't edit a world. No code calls them.
 
 fn world_after<World: System>(before: World, action: World.Action) -> World {
   var world = copy before
@@ -118,4 +171,10 @@ fn seen_after<World: System>(
   }
 
   world.observe_step(viewer, action, :replied(reply)) + world.observe_world(viewer)
+}
+
+fn world_with<World: System>(before: World, change: World.Change) -> World {
+  var world = copy before
+  world.apply(change)
+  world
 }
