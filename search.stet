@@ -102,7 +102,7 @@ fn try_extensions<World: System>(
         if found.first_leak is none { found.first_leak = changes }
       }
       :discarded(_) => found.counts.discarded += 1
-      :not_hidden => fail NotHidden { viewer: "{viewer}", change: describe(changes) }
+      :not_hidden => fail NotHidden { viewer: "{viewer}", change: describe_changes(changes) }
     }
   }
 }
@@ -139,10 +139,6 @@ fn vary<World: System>(start: World, changes: [World.Change]) -> World {
   }
 
   world
-}
-
-fn describe<Change: Shown>(changes: [Change]) -> Text {
-  changes.map(change => "{change}").join(", then ")
 }
 
 // Whether a leak is kept exactly if one was counted, and really is one.

@@ -3,4 +3,4 @@
 
 pub module
 
-part system, run, compare, search, leak, report, terms
+part system, run, compare, search, leak, report, describe, terms

@@ -1,0 +1,85 @@
+// How results read, for the developer who has to find the leak.
+
+part of telltale
+
+import json
+
+// The failure of Report.require_clean, which holds the report's text.
+pub data NotClean { report: Text }
+
+NotClean is Shown {
+  fn text(self) -> Text { @report }
+}
+
+// For a test: fails unless the report is clean, so that the test prints what was found.
+pub fn Report.require_clean(self) fails NotClean {
+  claim fails == not @is_clean()
+
+  if not @is_clean() { fail NotClean { report: "{self}" } }
+}
+
+Report<World> is Shown {
+  fn text(self) -> Text {
+    if @findings.is_empty() { return "inconclusive, since there were no viewers" }
+    @findings.map(finding => "{finding}").join("\n")
+  }
+}
+
+Finding<World> is Shown {
+  fn text(self) -> Text {
+    match @verdict {
+      :no_leak => "{@viewer}: no leak ({@counts})"
+      :leak(leak) => "{@viewer}: LEAK at step {leak.step} ({@counts})\n{leak}"
+      :inconclusive(gap) => "{@viewer}: inconclusive, since {explain(gap)} ({@counts})"
+    }
+  }
+}
+
+table explain(gap: Gap) -> Str {
+  :no_changes       => "no hidden change made a different world"
+  :all_discarded    => "every changed world differed in a published fact"
+  :nothing_observed => "the viewer observed nothing"
+}
+
+Counts is Shown {
+  fn text(self) -> Text {
+    "pairs: {@same} same, {@leaked} leaked, {@discarded} discarded, {@unchanged} unchanged"
+  }
+}
+
+Leak<World> is Shown {
+  fn text(self) -> Text {
+    var lines: List<Text> = ["  hidden change: {describe_changes(@changes)}"]
+    for step in 0..=@step {
+      lines.push(if step == 0 { "  0. at the start" } else { "  {step}. {@script[step - 1]}" })
+      seen = @original.observations[step]
+      if step == @step {
+        lines.push("       original: {describe_seen(seen)}")
+        lines.push("       changed:  {describe_seen(@changed.observations[step])}")
+      } else if not seen.is_empty() {
+        lines.push("       both:     {describe_seen(seen)}")
+      }
+    }
+
+    lines.join("\n")
+  }
+}
+
+// Text is quoted, so that a difference in spaces or line ends can be seen.
+Observation is Shown {
+  fn text(self) -> Text {
+    match self {
+      :reply(text) => "reply {json.quote(text)}"
+      :error(text) => "error {json.quote(text)}"
+      :count(name, value) => "count {json.quote(name)} = {value}"
+    }
+  }
+}
+
+fn describe_seen(observations: [Observation]) -> Text {
+  if observations.is_empty() { "nothing" } else { observations.map(seen => "{seen}").join(", ") }
+}
+
+fn describe_changes<Change: Shown>(changes: [Change]) -> Text {
+  changes.map(change => "{change}").join(", then ")
+}
