@@ -19,6 +19,9 @@ pub fn Outcome.observation<Reply: Shown, Failure: Shown>(self) -> Observation {
 
 // A value of this type is a world: all of the system's state. No member can reach a port that it
 // doesn't provide itself, so a difference between two runs can only come from their worlds.
+//
+// A world's == is only used to notice changes that did nothing. If some part of it has no ==, give
+// it a line for Equal that compares the parts that `apply` can change.
 pub trait System: Copy + Owned + Equal {
   type Viewer: Copy + Owned + Shown
   type Action: Copy + Owned + Shown
