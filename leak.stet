@@ -27,14 +27,14 @@ fn reduce_leak<World: System>(
   viewer: World.Viewer,
   script: [World.Action],
 ) -> Leak<World> {
-  proved require leaks(start, vary(start, changes), viewer, script)
+  proved require leaks(start, varied(start, changes), viewer, script)
   claim identical(result.original.start, start) and identical(result.viewer, viewer)
   claim result.is_real() and result.is_reduced()
 
   // With fewer actions, a change may no longer be needed, and the other way around.
   var kept_changes = copy changes, kept_script = copy script
   loop {
-    invariant leaks(start, vary(start, kept_changes), viewer, kept_script)
+    invariant leaks(start, varied(start, kept_changes), viewer, kept_script)
     decreases kept_changes.size
 
     changed = vary(start, kept_changes)
@@ -47,6 +47,8 @@ fn reduce_leak<World: System>(
 
     :leaked(step) =
       compare(start, changed, viewer, kept_script) else panic("reducing lost the leak")
+    prove first_leaks_at(start, changed, viewer, kept_script, step)
+    prove identical(changed, varied(start, kept_changes))
     return Leak {
       viewer,
       changes: kept_changes,
@@ -80,8 +82,17 @@ fn leaks_through<World: System>(
 // Whether each change is on offer when its turn comes. It may not be once an earlier one is left
 // out, and `apply` is promised only those that are.
 fn are_offered<World: System>(start: World, changes: [World.Change], viewer: World.Viewer) -> Bool {
+  claim result == every at, change in changes {
+    varied(start, changes[..at]).hidden_changes(viewer).has(change)
+  }
+
   var world = copy start
-  for change in changes {
+  for done, change in changes {
+    invariant identical(world, varied(start, changes[..done]))
+    invariant every at in 0..done {
+      varied(start, changes[..at]).hidden_changes(viewer).has(changes[at])
+    }
+
     if not world.hidden_changes(viewer).has(change) { return false }
     world.apply(change)
   }

@@ -63,12 +63,24 @@ fn search<World: System>(
       try_extensions(edit found, start, earlier, viewer, script)
     }
 
-    prove if found.first_leak is none { none_leaks(start, viewer, script, size) }
+    prove identical(shorter[..shorter.size], shorter)
+    prove if found.first_leak is none { none_leaks(start, viewer, script, size) } by {
+      one_longer(shorter, start, viewer, script, size)
+    }
+
     if size == max_changes { return found }
 
     // A pair that was discarded is extended too, since another change may restore its facts.
     shorter = extend_all(start, shorter, viewer)
-    if shorter.is_empty() { return found }
+    prove has_all_on_offer(shorter, start, viewer, size)
+    if shorter.is_empty() {
+      prove if found.first_leak is none { none_leaks(start, viewer, script, max_changes) } by {
+        none_longer(shorter, start, viewer, script, size, max_changes)
+      }
+
+      return found
+    }
+
     size += 1
   }
 }
@@ -139,41 +151,4 @@ fn vary<World: System>(start: World, changes: [World.Change]) -> World {
   }
 
   world
-}
-
-// Whether a leak is kept exactly if one was counted, and really is one.
-spec fn is_sound<World: System>(
-  found: Search<World.Change>,
-  start: World,
-  viewer: World.Viewer,
-  script: [World.Action],
-) -> Bool {
-  (found.first_leak is none) == (found.counts.leaked == 0)
-    and if found.first_leak is some(changes) {
-      leaks(start, varied(start, changes), viewer, script)
-    }
-}
-
-spec fn no_extension_leaks<World: System>(
-  start: World,
-  earlier: [World.Change],
-  viewer: World.Viewer,
-  script: [World.Action],
-) -> Bool {
-  every change in varied(start, earlier).hidden_changes(viewer) {
-    not leaks(start, varied(start, earlier + [change]), viewer, script)
-  }
-}
-
-spec fn has_all_on_offer<World: System>(
-  sequences: [List<World.Change>],
-  start: World,
-  viewer: World.Viewer,
-  size: Int,
-) -> Bool {
-  every changes: List<World.Change> {
-    if 0 <= size <= changes.size and is_on_offer(start, changes, viewer) {
-      is_among(changes[..size], sequences)
-    }
-  }
 }

@@ -1,5 +1,6 @@
-// The terms that the claims are written in. They call only the developer's own functions, and
-// replay the script from its start for each question, so they share no code with what they check.
+// The terms that the claims are written in. A run is defined by the developer's own functions,
+// replayed from the start for each question, so it shares no code with `compare`. Later terms use
+// `leaks`, which compare's claims tie to that definition.
 
 part of telltale
 
@@ -26,6 +27,8 @@ spec fn is_record_of<World: System>(
   viewer: World.Viewer,
   script: [World.Action],
 ) -> Bool {
+  opaque
+
   record.observations.size == script.size + 1 and every step, seen in record.observations {
     seen == seen_at(record.start, viewer, script, step)
   }
@@ -74,6 +77,8 @@ spec fn first_leaks_at<World: System>(
   script: [World.Action],
   step: Int,
 ) -> Bool {
+  opaque
+
   0 <= step <= script.size
     and a.may_know(viewer) == b.may_know(viewer)
     and agrees_before(a, b, viewer, script, step)
@@ -83,6 +88,8 @@ spec fn first_leaks_at<World: System>(
 
 // Whether a Leak's fields all tell the truth about its two worlds.
 spec fn Leak.is_real(self) -> Bool {
+  opaque
+
   first_leaks_at(@original.start, @changed.start, @viewer, @script, @step)
     and identical(@changed.start, varied(@original.start, @changes))
     and is_record_of(@original, @viewer, @script)
@@ -91,6 +98,8 @@ spec fn Leak.is_real(self) -> Bool {
 
 // Whether leaving out any one action or change would lose the leak.
 spec fn Leak.is_reduced(self) -> Bool {
+  opaque
+
   (every at in 0..@script.size {
     not leaks(@original.start, @changed.start, @viewer, without(@script, at, at + 1))
   })
