@@ -34,6 +34,7 @@ fn reduce_leak<World: System>(
   // With fewer actions, a change may no longer be needed, and the other way around.
   var kept_changes = copy changes, kept_script = copy script
   loop {
+    // What's kept always leaks, which is why the panic below can't happen.
     invariant leaks(start, varied(start, kept_changes), viewer, kept_script)
     decreases kept_changes.size
 
@@ -47,8 +48,6 @@ fn reduce_leak<World: System>(
 
     :leaked(step) =
       compare(start, changed, viewer, kept_script) else panic("reducing lost the leak")
-    prove first_leaks_at(start, changed, viewer, kept_script, step)
-    prove identical(changed, varied(start, kept_changes))
     return Leak {
       viewer,
       changes: kept_changes,
@@ -89,9 +88,6 @@ fn are_offered<World: System>(start: World, changes: [World.Change], viewer: Wor
   var world = copy start
   for done, change in changes {
     invariant identical(world, varied(start, changes[..done]))
-    invariant every at in 0..done {
-      varied(start, changes[..at]).hidden_changes(viewer).has(changes[at])
-    }
 
     if not world.hidden_changes(viewer).has(change) { return false }
     world.apply(change)

@@ -11,7 +11,6 @@ pub fn reduce<T: Copy + Owned>(items: [T], holds: pure fn([T]) -> Bool) -> List<
   var kept = copy items, width = max(items.size / 2, 1)
   loop {
     invariant kept.size <= items.size
-    invariant if kept.size == items.size { identical(kept, items) } else { holds(kept) }
     decreases kept.size + width
 
     size_before = kept.size

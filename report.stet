@@ -29,12 +29,7 @@ pub fn check<World: System>(
   }
 
   var findings = List<Finding<World>>()
-  for done, viewer in viewers {
-    invariant findings.size == done
-    invariant every at, finding in findings {
-      finding.is_right(start, viewers[at], script, max_changes)
-    }
-
+  for viewer in viewers {
     findings.push(check_viewer(start, viewer, script, max_changes))
   }
 

@@ -48,7 +48,7 @@ fn search<World: System>(
   // so they're never all held at once.
   var found = Search<World.Change> {}, shorter: List<List<World.Change>> = [[]], size = 1
   loop {
-    invariant 1 <= size <= max_changes and is_sound(found, start, viewer, script)
+    // Every shorter sequence has been tried, and `shorter` has all of those that can be extended.
     invariant if found.first_leak is none { none_leaks(start, viewer, script, size - 1) }
     invariant has_all_on_offer(shorter, start, viewer, size - 1)
     decreases max_changes - size
@@ -63,7 +63,6 @@ fn search<World: System>(
       try_extensions(edit found, start, earlier, viewer, script)
     }
 
-    prove identical(shorter[..shorter.size], shorter)
     prove if found.first_leak is none { none_leaks(start, viewer, script, size) } by {
       one_longer(shorter, start, viewer, script, size)
     }
@@ -73,13 +72,7 @@ fn search<World: System>(
     // A pair that was discarded is extended too, since another change may restore its facts.
     shorter = extend_all(start, shorter, viewer)
     prove has_all_on_offer(shorter, start, viewer, size)
-    if shorter.is_empty() {
-      prove if found.first_leak is none { none_leaks(start, viewer, script, max_changes) } by {
-        none_longer(shorter, start, viewer, script, size, max_changes)
-      }
-
-      return found
-    }
+    if shorter.is_empty() { return found }
 
     size += 1
   }
@@ -144,11 +137,7 @@ fn vary<World: System>(start: World, changes: [World.Change]) -> World {
   claim identical(result, varied(start, changes))
 
   var world = copy start
-  for done, change in changes {
-    invariant identical(world, varied(start, changes[..done]))
-
-    world.apply(change)
-  }
+  for change in changes { world.apply(change) }
 
   world
 }

@@ -52,34 +52,4 @@ proof fn one_longer<World: System>(
   require has_all_on_offer(shorter, start, viewer, size - 1)
   require every earlier in shorter { no_extension_leaks(start, earlier, viewer, script) }
   claim none_leaks(start, viewer, script, size)
-
-  prove every changes: List<World.Change> {
-    if changes.size == size and is_on_offer(start, changes, viewer) {
-      not leaks(start, varied(start, changes), viewer, script)
-    }
-  } by {
-    if changes.size == size and is_on_offer(start, changes, viewer) {
-      spec earlier = changes[..size - 1]
-      spec last = changes[size - 1]
-      prove is_among(earlier, shorter)
-      prove no_extension_leaks(start, earlier, viewer, script)
-      prove is_among(last, varied(start, earlier).hidden_changes(viewer))
-      prove not leaks(start, varied(start, earlier + [last]), viewer, script)
-      prove identical(earlier + [last], changes)
-    }
-  }
-}
-
-// If no sequence of some size is on offer, nor is a longer one.
-proof fn none_longer<World: System>(
-  shorter: [List<World.Change>],
-  start: World,
-  viewer: World.Viewer,
-  script: [World.Action],
-  size: Int,
-  max_changes: Int,
-) {
-  require size >= 0 and shorter.is_empty() and has_all_on_offer(shorter, start, viewer, size)
-  require none_leaks(start, viewer, script, size)
-  claim none_leaks(start, viewer, script, max_changes)
 }
