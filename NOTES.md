@@ -19,3 +19,12 @@
 4. If one of my hidden changes shows in a reply, an error or a count, I'm told.
 5. The reduced pair really leaks, and has no action or change that I could leave out.
 6. A check that compared nothing never tells me that all is well.
+
+## Other rules
+- The order of a step's observations counts, and so does the order of published facts.
+- Changes are combined in every order, and one may be made twice if it's still on offer.
+- Every pair is run, even after one has leaked, so the counts are complete.
+- Each viewer gets at most one leak. It's reduced from the first leaking pair with the fewest
+  changes, and may end up showing another leak than that pair did. The starting world isn't reduced.
+- A report for no viewers isn't clean.
+- A panic in the developer's code isn't an observation. It stops the check.

@@ -1,2 +1,102 @@
 # telltale
-Runs a system twice with only hidden data changed, and reports any difference visible to a viewer who shouldn't be able to tell.
+Finds out what one customer of your system can tell about another's data. It runs your system twice with only hidden data changed, and compares the replies, errors and counts that a viewer gets. If they differ, it returns the two runs, cut down to the actions that matter, and the hidden change that showed through.
+
+Add it to a Stet project with `stet add PATH/TO/THIS/FOLDER acme/telltale`, where `acme` is any scope that you like. It needs no grants.
+
+## An example
+Each customer's invoices are private, but their numbers come from one sequence.
+
+```stet
+import acme/telltale { Observation, Outcome, System }
+
+type Customer = ann | bo
+type Request = bill(Customer) | total(Customer)
+type Change = extra_invoice(Customer)
+type Billing { invoices: List<Customer> = [] }
+
+Billing is System {
+  fn step(edit self, request: Request) -> Text {
+    match request {
+      :bill(customer) => {
+        @invoices.push(customer)
+        "invoice {@invoices.size}"
+      }
+      :total(customer) => "{@invoices.count(owner => owner == customer)} invoices"
+    }
+  }
+
+  fn observe_step(
+    self,
+    viewer: Customer,
+    request: Request,
+    outcome: Outcome<Text, Self.Failure>,
+  ) -> List<Observation> {
+    is_hers = request == :bill(viewer) or request == :total(viewer)
+    if is_hers { [outcome.observation()] } else { [] }
+  }
+
+  fn may_know(self, viewer: Customer) -> Int { @invoices.count(owner => owner == viewer) }
+
+  fn hidden_changes(self, viewer: Customer) -> List<Change> {
+    Customer.all.filter(other => other != viewer).map(Change.extra_invoice)
+  }
+
+  fn apply(edit self, change: Change) {
+    match change {
+      :extra_invoice(customer) => @invoices.push(customer)
+    }
+  }
+}
+
+fn main() {
+  script: List<Request> = [:bill(:ann), :total(:bo), :bill(:bo), :total(:ann)]
+  Console.print("{telltale.check(Billing {}, [Customer.bo], script)}")
+}
+```
+```text
+bo: LEAK at step 1 (pairs: 0 same, 2 leaked, 0 discarded, 0 unchanged)
+  hidden change: extra_invoice(ann)
+  0. at the start
+  1. bill(bo)
+       original: reply "invoice 1"
+       changed:  reply "invoice 2"
+```
+In a test, write `expect telltale.check(start, viewers, script).require_clean() succeeds`, which prints the report if it fails. demo/ wraps a service that knows nothing of this package, and has errors, counts and a published fact.
+
+## What you supply
+A *world* is a value that holds all of your system's state, and its type has a line for `System`. The types of viewers, actions and changes are yours, and have to be printable.
+
+| Member | What it does |
+|-|-|
+| `step(action)` | Carries out an action. It may fail, and the script then goes on. Reducing leaves actions out, so it should refuse one that makes no sense, and not panic. |
+| `observe_step(viewer, action, outcome)` | Lists what the viewer sees of that step, each as `:reply(text)`, `:error(text)` or `:count(name, value)`. |
+| `observe_world(viewer)` | Optional. Lists what she can see at any time. It's read at the start and after each step. |
+| `may_know(viewer)` | Returns everything in the world that she may know, as any type that has `==`. |
+| `published(viewer)` | Optional. Lists the facts that she's told on purpose, as texts. It's read at the start and after each step. |
+| `hidden_changes(viewer)` | Lists the ways to vary what's hidden from her in this world. |
+| `apply(change)` | Makes one of those changes. |
+
+These can't reach the outside world, so each run repeats exactly. If your system uses ports, keep their providers in the world. A world needs `==` too, and you can write your own if a part of it has none. tests/ports.tests shows both, and how to vary what another customer is going to send.
+
+## What you get
+`check(start, viewers, script, max_changes = 2)` pairs `start` with each world that up to `max_changes` hidden changes lead to. So n changes make about n × n pairs for each viewer. It fails with `NotHidden` if a change alters what the viewer may know. Otherwise its report has a finding for each viewer, with one of three verdicts:
+
+- `:leak(leak)` has the `changes`, the reduced `script`, the first `step` at which the observations differ, and the `original` and `changed` runs. Step 0 is the start, and step n is the reduced script's nth action.
+- `:no_leak` means that no pair leaked, and that at least one was really compared to the end.
+- `:inconclusive(gap)` means that no change did anything, every changed world was discarded, or the viewer observed nothing.
+
+A finding also has `counts` of the pairs that were `same`, `leaked`, `discarded` and `unchanged`. A pair is discarded at the first step where a published fact differs, unless it has leaked before then. So a broad fact can hide a leak, and it's best to publish no more than you mean to. A pair is unchanged if its changes did nothing, or undid each other.
+
+`compare(original, changed, viewer, script)` runs one pair of your own, such as a leak that you've mended. `run(start, viewer, script)` records what a viewer sees of one world.
+
+A clean report covers only your script, your changes and what you observe. It says nothing of timing, and changed worlds are compared with `start` and not with each other.
+
+## What's proved
+These hold for any system, whenever the call returns.
+- A reported leak's two worlds start equal in `may_know`, and the second is the first with the reported changes made. `compare` never calls a pair the same or leaked unless it starts equal in that way.
+- Its step is the first at which the viewer's observations differ, no published fact differs up to and including that step, and its runs hold exactly what she observes.
+- Leaving out any one of its actions loses the leak. So does leaving out any one change, unless that leaves a change that isn't on offer.
+- If any sequence of up to `max_changes` offered changes leaks, the verdict is a leak.
+- `compare` discards a pair only at the first step where a published fact differs, with no leak before it.
+
+The rest is only tested, mostly against a model on random state machines: the counts, when a verdict is inconclusive, when `check` fails with `NotHidden`, that a reduced script comes from yours, that its changes are on offer, and the printed report.
