@@ -51,6 +51,9 @@ fn check_viewer<World: System>(
 
   found = search(start, viewer, script, max_changes)
   verdict: Verdict<World> = if found.first_leak is some(changes) {
+    // This step makes the proof of reduce_leak's requirement quicker.
+    prove is_sound(found, start, viewer, script)
+    prove leaks(start, varied(start, changes), viewer, script)
     :leak(reduce_leak(start, changes, viewer, script))
   } else if found.gap() is some(gap) {
     :inconclusive(gap)
