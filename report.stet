@@ -38,6 +38,9 @@ pub fn check<World: System>(
 
 // Whether there were viewers, and each one's pairs were really compared and showed no leak.
 pub fn Report.is_clean(self) -> Bool {
+  claim result
+    == (@findings.size > 0 and every finding in @findings { finding.verdict is :no_leak })
+
   not @findings.is_empty() and @findings.all(finding => finding.verdict is :no_leak)
 }
 

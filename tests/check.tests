@@ -1,4 +1,4 @@
-import telltale { Counts, NotHidden, Observation, Outcome, System }
+import telltale { Counts, NotClean, NotHidden, Observation, Outcome, Report, System }
 import ./lockers { Action, Flaw, Lockers, Tenant }
 
 const busy_day: List<Action> = [
@@ -28,6 +28,18 @@ test "one viewer's leak spoils the report, and leaves the others' findings alone
   report = telltale.check(Lockers { flaw: :shared_cache }, Tenant.all, busy_day)
   expect not report.is_clean()
   expect report.findings.map(finding => finding.verdict is :no_leak) == [true, false, true]
+}
+
+test "one inconclusive viewer spoils the report, wherever she comes" {
+  clean = telltale.check(Lockers {}, [Tenant.bo], busy_day).findings[0]
+  inconclusive = telltale.check(Lockers {}, [Tenant.cy], [:publish_total], 1).findings[0]
+  expect clean.verdict is :no_leak and inconclusive.verdict is :inconclusive(_)
+
+  var report = Report { findings: [clean, clean] }
+  expect report.is_clean()
+  report.findings.insert(each(0..=2), inconclusive)
+  expect not report.is_clean()
+  expect report.require_clean() fails NotClean { .. }
 }
 
 test "discarded pairs are counted apart, and the rest still give a verdict" {
