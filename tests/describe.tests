@@ -1,4 +1,4 @@
-import telltale { NotClean, NotHidden, Observation }
+import telltale { Counts, Finding, Gap, NotClean, NotHidden, Observation, Outcome, System }
 import ./lockers { Lockers, Tenant }
 
 test "a leak shows the change, the steps that agree, and both sides of the one that doesn't" {
@@ -28,6 +28,67 @@ test "a leak at the start has only that step" {
     """
 }
 
+// Turning a key only works once it's in, and the viewer hears the latch only if the door opens.
+data Door { has_key: Bool = false, is_unlocked: Bool = false, is_pushed: Bool = false }
+
+Door is System {
+  fn step(edit self, action: Text) -> Bool {
+    if action == "push" { @is_pushed = true }
+    action == "listen" and @is_pushed and @is_unlocked
+  }
+
+  fn observe_step(
+    self,
+    _viewer: Text,
+    _action: Text,
+    outcome: Outcome<Bool, Self.Failure>,
+  ) -> List<Observation> {
+    if outcome is :replied(true) { [:reply("click"), :error("ajar")] } else { [] }
+  }
+
+  fn may_know(self, viewer: Text) -> Bool { viewer == "guard" and @is_unlocked }
+
+  fn hidden_changes(self, _viewer: Text) -> List<Text> {
+    [if @has_key { "turn" } else { "use key" }]
+  }
+
+  fn apply(edit self, change: Text) {
+    if change == "turn" { @is_unlocked = true } else { @has_key = true }
+  }
+}
+
+test "changes are listed in the order that they're made, and a side that saw nothing says so" {
+  expect "{telltale.check(Door {}, ["bo"], ["push", "listen"])}" == """
+    bo: LEAK at step 2 (pairs: 1 same, 1 leaked, 0 discarded, 0 unchanged)
+      hidden change: use key, then turn
+      0. at the start
+      1. push
+      2. listen
+           original: nothing
+           changed:  reply "click", error "ajar"
+    """
+}
+
+test "changes that aren't hidden are listed in their order too, with the viewer who may know" {
+  expect telltale.check(Door {}, ["bo", "guard"], []) fails NotHidden {
+    viewer: "guard",
+    change: "use key, then turn",
+  }
+}
+
+fn reason_for(gap: Gap) -> Text {
+  counts = Counts { same: 1, leaked: 2, discarded: 3, unchanged: 4 }
+  line = "{Finding<Lockers> { viewer: :bo, counts, verdict: :inconclusive(gap) }}"
+  line.trim_prefix("bo: inconclusive, since ")
+    .trim_suffix(" (pairs: 1 same, 2 leaked, 3 discarded, 4 unchanged)")
+}
+
+test reason_for {
+  :no_changes       => "no hidden change made a different world"
+  :all_discarded    => "every changed world differed in a published fact"
+  :nothing_observed => "the viewer observed nothing"
+}
+
 test "require_clean fails with the report, unless it's clean" {
   expect telltale.check(Lockers {}, [Tenant.bo], []).require_clean() succeeds
   expect telltale.check(Lockers {}, List<Tenant>(), []).require_clean() fails NotClean {
@@ -40,8 +101,14 @@ test "require_clean fails with the report, unless it's clean" {
     }
 }
 
+test "the failure of require_clean prints as the report" {
+  expect "{NotClean { report: "bo: LEAK" }}" == "bo: LEAK"
+}
+
 test "a difference in white space can be seen" {
   expect "{Observation.reply("a \n")}" == `reply "a \n"`
+  expect "{Observation.error("a \n")}" == `error "a \n"`
+  expect "{Observation.count("a \n", -1)}" == `count "a \n" = -1`
 }
 
 test "a change that isn't hidden is named" {
