@@ -1,111 +1,61 @@
-// Checks the package against a plain reading of the spec, on state machines made at random.
+// Checks the package against a plain reading of the spec, on state machines made at random. The
+// model reads a machine's tables, and runs each world to the end by itself.
 
 import random
-import telltale { Counts, Observation, Outcome, System }
+import telltale { Comparison, Counts, Finding, Gap, Leak, NotHidden, Observation }
+import ./machines { Machine, action_count, random_machine, viewer_count }
 
-const state_count = 6
-const action_count = 3
+// One viewer of one machine.
+data Model { machine: Machine, viewer: Int }
+data Sight { facts: List<Text>, seen: List<Observation> }
 
-// A negative reply is an error.
-data Move { to: Int, reply: Int }
+// Some changes, and the state that they lead to.
+data Route { changes: List<Int>, to: Int }
 
-// The state is all hidden. A change adds a number to it, and is on offer if the sum is a state.
-data Machine {
-  state: Int,
-  moves: List<List<Move>>,
-  counts: List<Int>,
-  facts: List<Int>,
-  offsets: List<Int>,
-}
-
-data Refused {}
-
-Machine is System {
-  fn step(edit self, action: Int) -> Int fails Refused {
-    move = @moves[@state][action]
-    @state = move.to
-    if move.reply < 0 { fail Refused {} }
-    move.reply
-  }
-
-  // Action 0 is someone else's.
-  fn observe_step(
-    self,
-    _viewer: Text,
-    action: Int,
-    outcome: Outcome<Int, Refused>,
-  ) -> List<Observation> {
-    if action == 0 { [] } else { [outcome.observation()] }
-  }
-
-  fn observe_world(self, _viewer: Text) -> List<Observation> { [:count("n", @counts[@state])] }
-  fn may_know(self, _viewer: Text) -> Int { 0 }
-  fn published(self, _viewer: Text) -> List<Text> { ["{@facts[@state]}"] }
-
-  fn hidden_changes(self, _viewer: Text) -> List<Int> {
-    @offsets.filter(offset => 0 <= @state + offset < state_count)
-  }
-
-  fn apply(edit self, offset: Int) { @state += offset }
-}
-
-// Mostly 0, so that many pairs agree for a while.
-fn rarely(edit rng: random.Rng) -> Int {
-  if rng.below(6) == 0 { rng.below(3) - 1 } else { 0 }
-}
-
-fn random_machine(edit rng: random.Rng) -> Machine {
-  Machine {
-    state: rng.below(state_count),
-    moves: List.filled_by(state_count, _ => List.filled_by(action_count, _ => {
-      Move { to: rng.below(state_count), reply: rarely(edit rng) }
-    })),
-    counts: List.filled_by(state_count, _ => rarely(edit rng)),
-    facts: List.filled_by(state_count, _ => rarely(edit rng)),
-    offsets: List.filled_by(rng.below(4), _ => rng.below(5) - 2),
-  }
-}
-
-// The model reads the machine's tables, and runs each world to the end by itself.
-
-data Sight { fact: Int, reply: Int, count: Int }
-type Ending = same | discarded | leaked(Int)
-
-fn sights(machine: Machine, from: Int, script: [Int]) -> List<Sight> {
-  var state = from
-  var all: List<Sight> = [
-    Sight { fact: machine.facts[from], reply: 0, count: machine.counts[from] },
-  ]
+fn Model.sights(self, from: Int, script: [Int]) -> List<Sight> {
+  view = @machine.views[@viewer]
+  var state = from, all: List<Sight> = [Sight { facts: view.facts[from], seen: view.shown[from] }]
   for action in script {
-    move = machine.moves[state][action]
+    move = @machine.moves[state][action]
     state = move.to
-    reply = if action == 0 { 0 } else { move.reply }
-    all.push(Sight { fact: machine.facts[state], reply, count: machine.counts[state] })
+    sent: List<Observation> = if move.is_refused { [:error("refused")] } else { move.reply }
+    heard = sent.filter(_ => view.own_actions.has(action))
+    all.push(Sight { facts: view.facts[state], seen: heard + view.shown[state] })
   }
 
   all
 }
 
-fn ending(machine: Machine, other: Int, script: [Int]) -> Ending {
-  (a, b) = (sights(machine, machine.state, script), sights(machine, other, script))
+// How the machine's own state compares with another.
+fn Model.ending(self, other: Int, script: [Int]) -> Comparison {
+  (a, b) = (@sights(@machine.state, script), @sights(other, script))
+  known = @machine.views[@viewer].known
+  if a[0].facts == b[0].facts and known[@machine.state] != known[other] { return :not_hidden }
   for step in 0..a.size {
-    if a[step].fact != b[step].fact { return :discarded }
-    if a[step] != b[step] { return :leaked(step) }
+    if a[step].facts != b[step].facts { return :discarded(step) }
+    if a[step].seen != b[step].seen { return :leaked(step) }
   }
 
-  :same
+  :same(a.sum(sight => sight.seen.size))
 }
 
-// The state that each sequence of up to `most` changes leads to.
-fn reached(machine: Machine, from: Int, most: Int) -> List<Int> {
-  var states = List<Int>()
-  for offset in machine.offsets {
-    if most == 0 or not 0 <= from + offset < state_count { continue }
-    states.push(from + offset)
-    states.extend(reached(machine, from + offset, most - 1))
+// Each sequence of up to `most` changes on offer, shortest first.
+fn Model.routes(self, most: Int) -> List<Route> {
+  @routes_after(Route { changes: [], to: @machine.state }, most)
+    .sorted_by(route => route.changes.size)
+}
+
+fn Model.routes_after(self, route: Route, most: Int) -> List<Route> {
+  var routes = List<Route>()
+  for change in @machine.views[@viewer].changes {
+    if most > 0 and @machine.jumps[route.to][change] is some(to) {
+      longer = Route { changes: route.changes + [change], to }
+      routes.push(longer)
+      routes.extend(@routes_after(longer, most - 1))
+    }
   }
 
-  states
+  routes
 }
 
 fn is_subsequence(short: [Int], long: [Int]) -> Bool {
@@ -117,60 +67,153 @@ fn is_subsequence(short: [Int], long: [Int]) -> Bool {
   matched == short.size
 }
 
-// Returns the kind of verdict, so that a test can tell which kinds it has reached.
-fn expect_agreement(seed: u64) -> Text {
+// These add to `kinds` what they came across, so that a test can tell which cases it has reached.
+
+fn expect_agreement(seed: u64, edit kinds: Set<Text>) {
   var rng = random.new(seed)
   machine = random_machine(edit rng)
   script = List.filled_by(rng.below(10), _ => rng.below(action_count))
+  viewers = List.filled_by(rng.below(4), _ => rng.below(viewer_count))
   most = 1 + rng.below(3)
 
-  var counts = Counts {}
-  for other in reached(machine, machine.state, most) {
-    match ending(machine, other, script) {
-      :same if other == machine.state => counts.unchanged += 1
-      :same => counts.same += 1
-      :discarded => counts.discarded += 1
-      :leaked(_) => counts.leaked += 1
+  for at, viewer in viewers {
+    model = Model { machine, viewer }
+    var has_leaked = false
+    for route in model.routes(most) {
+      ending = model.ending(route.to, script)
+      changed = Machine { ..machine, state: route.to }
+      expect telltale.compare(machine, changed, viewer, script) == ending
+      note_difference(model, route.to, script, edit kinds)
+      if ending is :leaked(_) { has_leaked = true }
+      if ending is :not_hidden {
+        change = route.changes.map(change => "{change}").join(", then ")
+        expect telltale.check(machine, viewers, script, most) fails problem
+          and problem == NotHidden { viewer: "{viewer}", change }
+        kinds.add("not hidden at change {route.changes.size}")
+        if has_leaked { kinds.add("not hidden after a leak") }
+        if at > 0 { kinds.add("not hidden from a later viewer") }
+        return
+      }
     }
   }
 
-  report = telltale.check(machine, ["viewer"], script, most)
-  expect report.findings[0].counts == counts
-  expect report.is_clean() == (counts.leaked == 0 and counts.same > 0)
-  match report.findings[0].verdict {
-    :no_leak => "no leak"
-    :inconclusive(gap) => {
-      expect gap == if counts.discarded > 0 { :all_discarded } else { :no_changes }
-      gap.name
+  report = telltale.check(machine, viewers, script, most)
+  expect report.findings.map(finding => finding.viewer) == viewers
+  verdicts = report.findings.map(finding => {
+    expect_finding(Model { machine, viewer: finding.viewer }, script, most, finding, edit kinds)
+  })
+
+  expect report.is_clean() == (Set.of(verdicts).keys() == ["no_leak"])
+  kinds.add(Set.of(verdicts).keys().join(", then "))
+}
+
+// Returns the name of the model's verdict.
+fn expect_finding(
+  model: Model,
+  script: [Int],
+  most: Int,
+  finding: Finding<Machine>,
+  edit kinds: Set<Text>,
+) -> Text {
+  var counts = Counts {}, leaking = List<Route>()
+  for route in model.routes(most) {
+    match model.ending(route.to, script) {
+      :same(_) if route.to == model.machine.state => counts.unchanged += 1
+      :same(_) => counts.same += 1
+      :discarded(_) => counts.discarded += 1
+      :leaked(_) => leaking.push(route)
+      :not_hidden => panic("the check should have failed")
     }
-    :leak(leak) => {
-      other = leak.changed.start.state
-      expect other == machine.state + leak.changes.sum() and 1 <= leak.changes.size <= most
-      expect reached(machine, machine.state, leak.changes.size).has(other)
-      expect reached(machine, machine.state, leak.changes.size - 1)
-        .all(closer => { ending(machine, closer, script) is not :leaked(_) })
+  }
 
-      expect is_subsequence(leak.script, script) and leak.step == leak.script.size
-      expect ending(machine, other, leak.script) == :leaked(leak.step)
-      for at in 0..leak.script.size {
-        shorter = leak.script[..at] + leak.script[at + 1..]
-        expect ending(machine, other, shorter) is not :leaked(_)
-      }
+  expect finding.counts == Counts { ..counts, leaked: leaking.size }
+  if leaking.first() is some(first) {
+    :leak(leak) = finding.verdict else panic("the leak was missed")
+    expect_reduced(model, first, script, leak)
+    kinds.add("leak of {min(leak.changes.size, 2)} changes and {min(leak.step, 2)} steps")
+    if leak.changes.size < first.changes.size { kinds.add("a change was left out") }
+    return "leak"
+  }
 
-      "leak of {min(leak.changes.size, 2)} changes and {min(leak.step, 2)} steps"
+  is_blind = model.sights(model.machine.state, script).all(sight => sight.seen.is_empty())
+  if counts.same > 0 and not is_blind {
+    expect finding.verdict is :no_leak
+    return "no_leak"
+  }
+
+  expected: Gap = match (counts.same, counts.discarded) {
+    (0, 0) => :no_changes
+    (0, _) => :all_discarded
+    else => :nothing_observed
+  }
+
+  expect finding.verdict is :inconclusive(gap) and gap == expected
+  expected.name
+}
+
+// `first` is the first route that leaked.
+fn expect_reduced(model: Model, first: Route, script: [Int], leak: Leak<Machine>) {
+  other = leak.changed.start.state
+  routes = model.routes(first.changes.size)
+  expect leak.viewer == model.viewer and leak.original.start == model.machine
+  expect routes.has(Route { changes: leak.changes, to: other })
+  expect is_subsequence(leak.changes, first.changes) and is_subsequence(leak.script, script)
+  expect leak.step == leak.script.size and model.ending(other, leak.script) == :leaked(leak.step)
+  for run in [leak.original, leak.changed] {
+    expect run.observations == model.sights(run.start.state, leak.script).map(sight => sight.seen)
+  }
+
+  for at in 0..leak.script.size {
+    expect model.ending(other, leak.script[..at] + leak.script[at + 1..]) is not :leaked(_)
+  }
+
+  for at in 0..leak.changes.size {
+    fewer = leak.changes[..at] + leak.changes[at + 1..]
+    if routes.first_where(route => route.changes == fewer) is some(route) {
+      expect model.ending(route.to, leak.script) is not :leaked(_)
     }
   }
 }
 
-test "a check agrees with the model" (seed: u64) { _ = expect_agreement(seed) }
-
-test "the model's machines reach every kind of verdict, and leaks of several sizes" {
-  var kinds = Set<Text>()
-  for seed in 0..3000 { kinds.add(expect_agreement(u64(seed))) }
-  expect kinds.has("no leak") and kinds.has("all_discarded") and kinds.has("no_changes")
-  for changes in 1..=2 {
-    for steps in 0..=2 {
-      expect kinds.has("leak of {changes} changes and {steps} steps")
-    }
+// Notes a pair that's told apart only by an order, or only by a repeated item.
+fn note_difference(model: Model, other: Int, script: [Int], edit kinds: Set<Text>) {
+  (a, b) = (model.sights(model.machine.state, script), model.sights(other, script))
+  match model.ending(other, script) {
+    :leaked(step) => kinds.add("observations {difference(a[step].seen, b[step].seen, step)}")
+    :discarded(step) => kinds.add("facts {difference(a[step].facts, b[step].facts, step)}")
+    :same(_) | :not_hidden => {}
   }
+}
+
+fn difference<T: Equal>(a: [T], b: [T], step: Int) -> Text {
+  if not (a.all(item => b.has(item)) and b.all(item => a.has(item))) { return "in value" }
+  time = if step == 0 { "at the start" } else { "later" }
+  if a.size == b.size { "in order {time}" } else { "in number {time}" }
+}
+
+test "a check agrees with the model" (seed: u64) {
+  var kinds = Set<Text>()
+  expect_agreement(seed, edit kinds)
+}
+
+test "the model's machines reach every kind of verdict, mistake and difference" {
+  var wanted: List<Text> = ["no_leak", "no_changes", "all_discarded", "nothing_observed"]
+  for other in ["leak", "no_changes", "all_discarded", "nothing_observed"] {
+    wanted.extend(["no_leak, then {other}", "{other}, then no_leak"])
+  }
+
+  wanted.extend(["not hidden after a leak", "not hidden from a later viewer"])
+  wanted.push("a change was left out")
+  for changes in 1..=3 { wanted.push("not hidden at change {changes}") }
+  for changes in 1..=2 {
+    for steps in 0..=2 { wanted.push("leak of {changes} changes and {steps} steps") }
+  }
+
+  for way in ["order at the start", "order later", "number at the start", "number later"] {
+    wanted.extend(["observations in {way}", "facts in {way}"])
+  }
+
+  var kinds = Set<Text>()
+  for seed in 0..3000 { expect_agreement(u64(seed), edit kinds) }
+  expect wanted.filter(kind => not kinds.has(kind)) == []
 }
