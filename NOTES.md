@@ -10,6 +10,9 @@
 - **What if a "hidden" change alters what the viewer may know?** We take it for the developer's
   mistake, and the check fails and names the change. If it also alters a fact that's published at the
   start, the pair is just discarded, since a viewer may know what's published.
+- **What if the world isn't `==` to itself, as when it holds a NaN?** We then can't tell whether a
+  change did anything, so we call the verdict inconclusive where it would have been "no leak". Leaks
+  are still reported. The developer can give the world its own `==`.
 
 ## Rules that must always hold
 1. The two worlds that I'm shown start out the same in everything that the viewer may know.

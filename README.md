@@ -76,14 +76,14 @@ A *world* is a value that holds all of your system's state, and its type has a l
 | `hidden_changes(viewer)` | Lists the ways to vary what's hidden from her in this world. |
 | `apply(change)` | Makes one of those changes. |
 
-These can't reach the outside world, so each run repeats exactly. If your system uses ports, keep their providers in the world. A world needs `==` too, and you can write your own if a part of it has none. tests/ports.tests shows both, and how to vary what another customer is going to send.
+These can't reach the outside world, so each run repeats exactly. If your system uses ports, keep their providers in the world. A world needs `==` too, and you can write your own if a part of it has none, or may be a NaN. tests/ports.tests shows both, and how to vary what another customer is going to send.
 
 ## What you get
 `check(start, viewers, script, max_changes = 2)` pairs `start` with each world that up to `max_changes` hidden changes lead to. So n changes make about n × n pairs for each viewer. It fails with `NotHidden` if a change alters what the viewer may know. Otherwise its report has a finding for each viewer, with one of three verdicts:
 
 - `:leak(leak)` has the `changes`, the reduced `script`, the first `step` at which the observations differ, and the `original` and `changed` runs. Step 0 is the start, and step n is the reduced script's nth action.
 - `:no_leak` means that no pair leaked, and that at least one was really compared to the end.
-- `:inconclusive(gap)` means that no change did anything, every changed world was discarded, or the viewer observed nothing.
+- `:inconclusive(gap)` means that no change did anything, every changed world was discarded, the viewer observed nothing, or the world isn't `==` to itself.
 
 A finding also has `counts` of the pairs that were `same`, `leaked`, `discarded` and `unchanged`. A pair is discarded at the first step where a published fact differs, unless it has leaked before then. So a broad fact can hide a leak, and it's best to publish no more than you mean to. A pair is unchanged if its changes did nothing, or undid each other.
 

@@ -39,6 +39,7 @@ table explain(gap: Gap) -> Str {
   :no_changes       => "no hidden change made a different world"
   :all_discarded    => "every changed world differed in a published fact"
   :nothing_observed => "the viewer observed nothing"
+  :not_comparable   => "the world isn't == to itself, so its changes may have done nothing"
 }
 
 Counts is Shown {

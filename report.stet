@@ -11,7 +11,7 @@ pub data Finding<World: System> { viewer: World.Viewer, counts: Counts, verdict:
 pub type Verdict<World: System> = no_leak | leak(Leak<World>) | inconclusive(Gap)
 
 // Why a viewer's pairs couldn't have shown a leak, or weren't followed to the end of the script.
-pub type Gap = no_changes | all_discarded | nothing_observed
+pub type Gap = no_changes | all_discarded | nothing_observed | not_comparable
 
 // For each viewer, pairs `start` with every world that up to `max_changes` of her hidden changes
 // lead to, and runs the script in both.
@@ -58,7 +58,7 @@ fn check_viewer<World: System>(
     prove is_sound(found, start, viewer, script)
     prove leaks(start, varied(start, changes), viewer, script)
     :leak(reduce_leak(start, changes, viewer, script))
-  } else if found.gap() is some(gap) {
+  } else if gap_in(found, start) is some(gap) {
     :inconclusive(gap)
   } else {
     :no_leak
@@ -68,10 +68,13 @@ fn check_viewer<World: System>(
 }
 
 // What keeps a search that found no leak from counting as a pass.
-fn Search.gap(self) -> Gap? {
-  if @counts.same == 0 {
-    return if @counts.discarded == 0 { :no_changes } else { :all_discarded }
+fn gap_in<World: System>(found: Search<World.Change>, start: World) -> Gap? {
+  if found.counts.same == 0 {
+    return if found.counts.discarded == 0 { :no_changes } else { :all_discarded }
   }
 
-  if @has_observed { none } else { :nothing_observed }
+  if not found.has_observed { return :nothing_observed }
+
+  // A world that holds a NaN differs even from itself, so its changes may all have done nothing.
+  if start == start { none } else { :not_comparable }
 }

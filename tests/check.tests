@@ -142,3 +142,31 @@ test "worlds that are equal are still run, so a hidden order can leak" {
   report = telltale.check(Listing { sizes: Map.of_pairs([("a", 1), ("b", 2)]) }, ["bo"], [1])
   expect report.findings[0].verdict is :leak(leak) and leak.changes == ["a"]
 }
+
+// Each step replies with the hidden number. The mean of no readings is a NaN.
+data Meter { mean: F64, hidden: Int = 0, offer: Int }
+
+Meter is System {
+  fn step(edit self, _action: Int) -> Int { @hidden }
+
+  fn observe_step(
+    self,
+    _viewer: Text,
+    _action: Int,
+    outcome: Outcome<Int, Self.Failure>,
+  ) -> List<Observation> {
+    [outcome.observation()]
+  }
+
+  fn may_know(self, _viewer: Text) -> Int { 0 }
+  fn hidden_changes(self, _viewer: Text) -> List<Int> { [@offer] }
+  fn apply(edit self, change: Int) { @hidden += change }
+}
+
+test "a NaN in the world doesn't make a pass of a change that does nothing, or hide a leak" {
+  idle = telltale.check(Meter { mean: 0.0 / 0.0, offer: 0 }, ["bo"], [1])
+  expect idle.findings[0].verdict is :inconclusive(:not_comparable) and not idle.is_clean()
+
+  leaking = telltale.check(Meter { mean: 0.0 / 0.0, offer: 1 }, ["bo"], [1])
+  expect leaking.findings[0].verdict is :leak(_)
+}

@@ -87,6 +87,7 @@ test reason_for {
   :no_changes       => "no hidden change made a different world"
   :all_discarded    => "every changed world differed in a published fact"
   :nothing_observed => "the viewer observed nothing"
+  :not_comparable   => "the world isn't == to itself, so its changes may have done nothing"
 }
 
 test "require_clean fails with the report, unless it's clean" {
