@@ -29,6 +29,10 @@ pub fn compare<World: System>(
     agrees_before(original, changed, viewer, script, script.size + 1)
   }
 
+  claim if result is :same(seen) {
+    seen == count_seen(original, viewer, script, script.size + 1)
+  }
+
   claim if result is :leaked(step) { first_leaks_at(original, changed, viewer, script, step) }
   claim if result is :discarded(step) {
     step <= script.size
@@ -55,6 +59,7 @@ pub fn compare<World: System>(
     invariant identical(left, world_at(original, script, done))
     invariant identical(right, world_at(changed, script, done))
     invariant agrees_before(original, changed, viewer, script, done + 1)
+    invariant observations == count_seen(original, viewer, script, done + 1)
 
     seen_left = advance(edit left, viewer, action)
     seen_right = advance(edit right, viewer, action)

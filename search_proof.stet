@@ -2,7 +2,8 @@
 
 part of telltale
 
-// Whether a leak is kept exactly if one was counted, and really is one.
+// Whether a leak is kept exactly if one was counted, and really is one, and `has_observed` is true
+// to its name. In a pair that's the same, the viewer sees just what she does of `start`.
 spec fn is_sound<World: System>(
   found: Search<World.Change>,
   start: World,
@@ -10,6 +11,7 @@ spec fn is_sound<World: System>(
   script: [World.Action],
 ) -> Bool {
   (found.first_leak is none) == (found.counts.leaked == 0)
+    and found.has_observed == (found.counts.same > 0 and sees_anything(start, viewer, script))
     and if found.first_leak is some(changes) {
       leaks(start, varied(start, changes), viewer, script)
     }

@@ -21,6 +21,27 @@ spec fn seen_at<World: System>(
   seen_after(world_at(start, script, step - 1), viewer, script[step - 1])
 }
 
+// How many observations the viewer makes before this step.
+spec fn count_seen<World: System>(
+  start: World,
+  viewer: World.Viewer,
+  script: [World.Action],
+  step: Int,
+) -> Int {
+  range_list(0, step).sum(earlier => seen_at(start, viewer, script, earlier).size)
+}
+
+// Whether the viewer observes anything at all when this world runs the script.
+spec fn sees_anything<World: System>(
+  start: World,
+  viewer: World.Viewer,
+  script: [World.Action],
+) -> Bool {
+  opaque
+
+  count_seen(start, viewer, script, script.size + 1) > 0
+}
+
 // Whether a Run holds exactly what the viewer observes when its world runs this script.
 spec fn is_record_of<World: System>(
   record: Run<World>,
@@ -121,9 +142,20 @@ spec fn Finding.is_right(
       and identical(leak.original.start, start)
       and leak.is_real()
       and leak.is_reduced()
-    :no_leak =>
-      none_leaks(start, viewer, script, max_changes) and @counts.leaked == 0 and @counts.same > 0
-    :inconclusive(_) => none_leaks(start, viewer, script, max_changes) and @counts.leaked == 0
+    :no_leak => none_leaks(start, viewer, script, max_changes)
+      and @counts.leaked == 0
+      and @counts.same > 0
+      and sees_anything(start, viewer, script)
+      and start == start
+    :inconclusive(gap) => none_leaks(start, viewer, script, max_changes)
+      and @counts.leaked == 0
+      and match gap {
+        :no_changes => @counts.same == 0 and @counts.discarded == 0
+        :all_discarded => @counts.same == 0 and @counts.discarded > 0
+        :nothing_observed => @counts.same > 0 and not sees_anything(start, viewer, script)
+        :not_comparable =>
+          @counts.same > 0 and sees_anything(start, viewer, script) and start != start
+      }
   }
 }
 
