@@ -53,6 +53,8 @@ fn check_viewer<World: System>(
   claim if succeeds { result.is_right(start, viewer, script, max_changes) }
 
   found = search(start, viewer, script, max_changes)
+  proof none_is_missed(start, viewer, script, max_changes)
+
   verdict: Verdict<World> = if found.first_leak is some(changes) {
     // This step makes the proof of reduce_leak's requirement quicker.
     prove is_sound(found, start, viewer, script)

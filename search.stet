@@ -41,38 +41,44 @@ fn search<World: System>(
   script: [World.Action],
   max_changes: MaxChanges,
 ) -> Search<World.Change> fails NotHidden {
+  spec sequences = sequences_up_to(start, viewer, max_changes)
+
+  claim if succeeds {
+    result.counts.tallies(endings_of(start, sequences, viewer, script), Counts {})
+  }
+
   claim if succeeds { is_sound(result, start, viewer, script) }
-  claim if succeeds and result.first_leak is none { none_leaks(start, viewer, script, max_changes) }
 
   // Sequences are kept and not their worlds, which may be large. The longest are by far the most,
   // so they're never all held at once.
   var found = Search<World.Change> {}, shorter: List<List<World.Change>> = [[]], size = 1
   loop {
-    // Every shorter sequence has been tried, and `shorter` has all of those that can be extended.
-    invariant if found.first_leak is none { none_leaks(start, viewer, script, size - 1) }
-    invariant has_all_on_offer(shorter, start, viewer, size - 1)
+    spec tried = sequences_up_to(start, viewer, size - 1)
+
+    // Every shorter sequence has been counted, and `shorter` has all of those that can be extended.
+    invariant found.counts.tallies(endings_of(start, tried, viewer, script), Counts {})
+    invariant identical(shorter, sequences_of(start, viewer, size - 1))
+    invariant 1 <= size <= max_changes
     decreases max_changes - size
 
+    spec before = found.counts
     for done, earlier in shorter {
+      spec longer = extensions_of_all(start, shorter[..done], viewer)
+
+      invariant found.counts.tallies(endings_of(start, longer, viewer, script), before)
       invariant is_sound(found, start, viewer, script)
-      invariant if found.first_leak is none {
-        none_leaks(start, viewer, script, size - 1)
-          and every tried in shorter[..done] { no_extension_leaks(start, tried, viewer, script) }
-      }
 
       try_extensions(edit found, start, earlier, viewer, script)
-    }
-
-    prove if found.first_leak is none { none_leaks(start, viewer, script, size) } by {
-      one_longer(shorter, start, viewer, script, size)
     }
 
     if size == max_changes { return found }
 
     // A pair that was discarded is extended too, since another change may restore its facts.
     shorter = extend_all(start, shorter, viewer)
-    prove has_all_on_offer(shorter, start, viewer, size)
-    if shorter.is_empty() { return found }
+    if shorter.is_empty() {
+      proof none_longer(start, viewer, size, max_changes)
+      return found
+    }
 
     size += 1
   }
@@ -86,12 +92,14 @@ fn try_extensions<World: System>(
   viewer: World.Viewer,
   script: [World.Action],
 ) fails NotHidden {
-  claim if is_sound(old found, start, viewer, script) { is_sound(found, start, viewer, script) }
-  claim if succeeds and found.first_leak is none {
-    old found.first_leak is none and no_extension_leaks(start, earlier, viewer, script)
-  }
+  spec endings = endings_of(start, extensions(start, earlier, viewer), viewer, script)
 
-  for change in vary(start, earlier).hidden_changes(viewer) {
+  claim if succeeds { found.counts.tallies(endings, old found.counts) }
+  claim if is_sound(old found, start, viewer, script) { is_sound(found, start, viewer, script) }
+
+  for done, change in vary(start, earlier).hidden_changes(viewer) {
+    invariant found.counts.tallies(endings[..done], old found.counts)
+
     changes = earlier + [change]
     changed = vary(start, changes)
 
@@ -118,15 +126,18 @@ fn extend_all<World: System>(
   sequences: [List<World.Change>],
   viewer: World.Viewer,
 ) -> List<List<World.Change>> {
-  claim every earlier in sequences {
-    every change in varied(start, earlier).hidden_changes(viewer) {
-      is_among(earlier + [change], result)
-    }
-  }
+  claim identical(result, extensions_of_all(start, sequences, viewer))
 
   var longer = List<List<World.Change>>()
-  for earlier in sequences {
-    for change in vary(start, earlier).hidden_changes(viewer) { longer.push(earlier + [change]) }
+  for done, earlier in sequences {
+    invariant identical(longer, extensions_of_all(start, sequences[..done], viewer))
+
+    spec before = longer
+    for at, change in vary(start, earlier).hidden_changes(viewer) {
+      invariant identical(longer, before + extensions(start, earlier, viewer)[..at])
+
+      longer.push(earlier + [change])
+    }
   }
 
   longer

@@ -129,7 +129,8 @@ spec fn Leak.is_reduced(self) -> Bool {
     }
 }
 
-// Whether a finding is about this viewer, and its verdict is borne out.
+// Whether a finding is about this viewer, counts each of her pairs once, and has a verdict that's
+// borne out.
 spec fn Finding.is_right(
   self,
   start: World,
@@ -137,7 +138,8 @@ spec fn Finding.is_right(
   script: [World.Action],
   max_changes: Int,
 ) -> Bool {
-  identical(@viewer, viewer) and match @verdict {
+  endings = endings_of(start, sequences_up_to(start, viewer, max_changes), viewer, script)
+  identical(@viewer, viewer) and @counts.tallies(endings, Counts {}) and match @verdict {
     :leak(leak) => identical(leak.viewer, viewer)
       and identical(leak.original.start, start)
       and leak.is_real()
