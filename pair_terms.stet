@@ -47,42 +47,60 @@ spec fn followed_by_each<T>(earlier: [T], items: [T]) -> List<List<T>> {
   followed_by_each(earlier, items[..items.size - 1]) + [earlier + [last]]
 }
 
-type Ending = same | leaked | discarded | unchanged | not_hidden
+type Ending = same | leaked | discarded | unchanged
 
-// How the pair that some changes make ends.
-spec fn ending_of<World: System>(
-  start: World,
-  changes: [World.Change],
-  viewer: World.Viewer,
-  script: [World.Action],
-) -> Ending {
-  match compare(start, varied(start, changes), viewer, script) {
-    :same(_) => if varied(start, changes) == start { :unchanged } else { :same }
-    :leaked(_) => :leaked
-    :discarded(_) => :discarded
-    :not_hidden => :not_hidden
-  }
-}
-
+// How the pair that each sequence makes ends.
 spec fn endings_of<World: System>(
   start: World,
   sequences: [List<World.Change>],
   viewer: World.Viewer,
   script: [World.Action],
-) -> List<Ending> {
-  sequences.map(changes => ending_of(start, changes, viewer, script))
+) -> List<Ending?> {
+  sequences.map(changes => ending_of(start, varied(start, changes), viewer, script))
 }
 
-// Whether these are the counts of `before`, with each of the endings added to its own count.
-spec fn Counts.tallies(self, endings: [Ending], before: Counts) -> Bool {
-  @same == before.same + endings.count_of(:same)
+// The first of these sequences whose pair leaks.
+spec fn first_leaking<World: System>(
+  start: World,
+  sequences: [List<World.Change>],
+  viewer: World.Viewer,
+  script: [World.Action],
+) -> List<World.Change>? {
+  last = sequences.last() else return none
+  if first_leaking(start, sequences[..sequences.size - 1], viewer, script) is some(first) {
+    return first
+  }
+
+  if ending_of(start, varied(start, last), viewer, script) == :leaked { last } else { none }
+}
+
+// Whether every pair has an ending, and these are the counts of `before` with each ending added to
+// its own count.
+spec fn Counts.tallies(self, endings: [Ending?], before: Counts) -> Bool {
+  endings.count_of(none) == 0
+    and @same == before.same + endings.count_of(:same)
     and @leaked == before.leaked + endings.count_of(:leaked)
     and @discarded == before.discarded + endings.count_of(:discarded)
     and @unchanged == before.unchanged + endings.count_of(:unchanged)
 }
 
-// To a proof, this is none if the call doesn't return, so a recursive term can use it. No code
-// calls it.
+// These are ordinary functions with optional results, which a proof takes to be none if the call
+// doesn't return. That lets a recursion or a `map` use them. No code calls them.
+
 fn offers_of<World: System>(world: World, viewer: World.Viewer) -> List<World.Change>? {
   world.hidden_changes(viewer)
+}
+
+fn ending_of<World: System>(
+  start: World,
+  changed: World,
+  viewer: World.Viewer,
+  script: [World.Action],
+) -> Ending? {
+  match compare(start, changed, viewer, script) {
+    :same(_) => if changed == start { :unchanged } else { :same }
+    :leaked(_) => :leaked
+    :discarded(_) => :discarded
+    :not_hidden => none
+  }
 }

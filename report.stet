@@ -21,6 +21,8 @@ pub fn check<World: System>(
   script: [World.Action],
   max_changes: MaxChanges = 2,
 ) -> Report<World> fails NotHidden {
+  // It fails exactly if some changes on offer alter what a viewer may know.
+  claim succeeds == every viewer in viewers { all_are_hidden(start, viewer, max_changes) }
   claim if succeeds { result.findings.size == viewers.size }
   claim if succeeds {
     every at, finding in result.findings {
@@ -50,23 +52,24 @@ fn check_viewer<World: System>(
   script: [World.Action],
   max_changes: MaxChanges,
 ) -> Finding<World> fails NotHidden {
+  claim succeeds == all_are_hidden(start, viewer, max_changes)
   claim if succeeds { result.is_right(start, viewer, script, max_changes) }
 
   found = search(start, viewer, script, max_changes)
   proof none_is_missed(start, viewer, script, max_changes)
+  Finding { viewer, counts: found.counts, verdict: verdict_of(found, start, viewer, script) }
+}
 
-  verdict: Verdict<World> = if found.first_leak is some(changes) {
-    // This step makes the proof of reduce_leak's requirement quicker.
-    prove is_sound(found, start, viewer, script)
-    prove leaks(start, varied(start, changes), viewer, script)
-    :leak(reduce_leak(start, changes, viewer, script))
-  } else if gap_in(found, start) is some(gap) {
-    :inconclusive(gap)
-  } else {
-    :no_leak
-  }
+fn verdict_of<World: System>(
+  found: Search<World.Change>,
+  start: World,
+  viewer: World.Viewer,
+  script: [World.Action],
+) -> Verdict<World> {
+  proved require keeps_a_leak(found, start, viewer, script)
 
-  Finding { viewer, counts: found.counts, verdict }
+  if found.first_leak is some(changes) { return :leak(reduce_leak(start, changes, viewer, script)) }
+  if gap_in(found, start) is some(gap) { :inconclusive(gap) } else { :no_leak }
 }
 
 // What keeps a search that found no leak from counting as a pass.

@@ -44,10 +44,12 @@ fn search<World: System>(
   spec sequences = sequences_up_to(start, viewer, max_changes)
 
   claim if succeeds {
-    result.counts.tallies(endings_of(start, sequences, viewer, script), Counts {})
+    is_record_after(result, Search {}, start, sequences, viewer, script)
   }
 
   claim if succeeds { is_sound(result, start, viewer, script) }
+  claim if succeeds { keeps_a_leak(result, start, viewer, script) }
+  claim if fails { not all_are_hidden(start, viewer, max_changes) }
 
   // Sequences are kept and not their worlds, which may be large. The longest are by far the most,
   // so they're never all held at once.
@@ -56,20 +58,47 @@ fn search<World: System>(
     spec tried = sequences_up_to(start, viewer, size - 1)
 
     // Every shorter sequence has been counted, and `shorter` has all of those that can be extended.
-    invariant found.counts.tallies(endings_of(start, tried, viewer, script), Counts {})
+    invariant is_record_after(found, Search {}, start, tried, viewer, script)
     invariant identical(shorter, sequences_of(start, viewer, size - 1))
+    invariant every earlier in shorter {
+      earlier.size == size - 1 and is_on_offer(start, earlier, viewer)
+    }
+
     invariant 1 <= size <= max_changes
     decreases max_changes - size
 
-    spec before = found.counts
+    spec before = found
     for done, earlier in shorter {
       spec longer = extensions_of_all(start, shorter[..done], viewer)
 
-      invariant found.counts.tallies(endings_of(start, longer, viewer, script), before)
+      invariant is_record_after(found, before, start, longer, viewer, script)
       invariant is_sound(found, start, viewer, script)
+      invariant keeps_a_leak(found, start, viewer, script)
 
+      spec middle = found
       try_extensions(edit found, start, earlier, viewer, script)
+      proof records_join(
+        before,
+        middle,
+        found,
+        start,
+        longer,
+        extensions(start, earlier, viewer),
+        viewer,
+        script,
+      )
     }
+
+    proof records_join(
+      Search {},
+      before,
+      found,
+      start,
+      tried,
+      sequences_of(start, viewer, size),
+      viewer,
+      script,
+    )
 
     if size == max_changes { return found }
 
@@ -92,16 +121,25 @@ fn try_extensions<World: System>(
   viewer: World.Viewer,
   script: [World.Action],
 ) fails NotHidden {
-  spec endings = endings_of(start, extensions(start, earlier, viewer), viewer, script)
+  spec longer = extensions(start, earlier, viewer)
 
-  claim if succeeds { found.counts.tallies(endings, old found.counts) }
+  proved require is_on_offer(start, earlier, viewer)
+  claim if succeeds {
+    is_record_after(found, old found, start, longer, viewer, script)
+  }
+
+  claim if fails { not all_are_hidden(start, viewer, earlier.size + 1) }
   claim if is_sound(old found, start, viewer, script) { is_sound(found, start, viewer, script) }
+  claim if keeps_a_leak(old found, start, viewer, script) {
+    keeps_a_leak(found, start, viewer, script)
+  }
 
   for done, change in vary(start, earlier).hidden_changes(viewer) {
-    invariant found.counts.tallies(endings[..done], old found.counts)
+    invariant is_record_after(found, old found, start, longer[..done], viewer, script)
 
     changes = earlier + [change]
     changed = vary(start, changes)
+    proof stays_on_offer(start, earlier, change, viewer)
 
     // Equal worlds are run too, since == overlooks some things, such as a Map's order.
     match compare(start, changed, viewer, script) {
@@ -115,7 +153,10 @@ fn try_extensions<World: System>(
         if found.first_leak is none { found.first_leak = changes }
       }
       :discarded(_) => found.counts.discarded += 1
-      :not_hidden => fail NotHidden { viewer: "{viewer}", change: describe_changes(changes) }
+      :not_hidden => {
+        proof one_is_not_hidden(start, changes, viewer, script)
+        fail NotHidden { viewer: "{viewer}", change: describe_changes(changes) }
+      }
     }
   }
 }
@@ -126,7 +167,14 @@ fn extend_all<World: System>(
   sequences: [List<World.Change>],
   viewer: World.Viewer,
 ) -> List<List<World.Change>> {
+  proved require every earlier in sequences {
+    is_on_offer(start, earlier, viewer) and earlier.size == sequences[0].size
+  }
+
   claim identical(result, extensions_of_all(start, sequences, viewer))
+  claim every changes in result {
+    is_on_offer(start, changes, viewer) and changes.size == sequences[0].size + 1
+  }
 
   var longer = List<List<World.Change>>()
   for done, earlier in sequences {
@@ -136,6 +184,7 @@ fn extend_all<World: System>(
     for at, change in vary(start, earlier).hidden_changes(viewer) {
       invariant identical(longer, before + extensions(start, earlier, viewer)[..at])
 
+      proof stays_on_offer(start, earlier, change, viewer)
       longer.push(earlier + [change])
     }
   }

@@ -3,8 +3,78 @@
 
 part of telltale
 
-// Whether a leak is kept exactly if one was counted, and really is one, and `has_observed` is true
-// to its name. In a pair that's the same, the viewer sees just what she does of `start`.
+// Whether `found` is `before` once the pairs of these sequences have been added to it.
+spec fn is_record_after<World: System>(
+  found: Search<World.Change>,
+  before: Search<World.Change>,
+  start: World,
+  sequences: [List<World.Change>],
+  viewer: World.Viewer,
+  script: [World.Action],
+) -> Bool {
+  opaque
+
+  found.counts.tallies(endings_of(start, sequences, viewer, script), before.counts)
+    and identical(
+      found.first_leak,
+      before.first_leak else first_leaking(start, sequences, viewer, script),
+    )
+}
+
+proof fn records_join<World: System>(
+  first: Search<World.Change>,
+  middle: Search<World.Change>,
+  last: Search<World.Change>,
+  start: World,
+  a: [List<World.Change>],
+  b: [List<World.Change>],
+  viewer: World.Viewer,
+  script: [World.Action],
+) {
+  require is_record_after(middle, first, start, a, viewer, script)
+  require is_record_after(last, middle, start, b, viewer, script)
+  claim is_record_after(last, first, start, a + b, viewer, script)
+
+  first_leaking_joins(start, a, b, viewer, script)
+  prove identical(
+    endings_of(start, a + b, viewer, script),
+    endings_of(start, a, viewer, script) + endings_of(start, b, viewer, script),
+  )
+}
+
+proof fn first_leaking_joins<World: System>(
+  start: World,
+  a: [List<World.Change>],
+  b: [List<World.Change>],
+  viewer: World.Viewer,
+  script: [World.Action],
+) {
+  decreases b.size
+  claim identical(
+    first_leaking(start, a + b, viewer, script),
+    first_leaking(start, a, viewer, script) else first_leaking(start, b, viewer, script),
+  )
+
+  if b.size > 0 {
+    first_leaking_joins(start, a, b[..b.size - 1], viewer, script)
+    prove identical((a + b)[..a.size + b.size - 1], a + b[..b.size - 1])
+  }
+}
+
+// Whether the changes that were kept, if any, leak.
+spec fn keeps_a_leak<World: System>(
+  found: Search<World.Change>,
+  start: World,
+  viewer: World.Viewer,
+  script: [World.Action],
+) -> Bool {
+  opaque
+
+  if found.first_leak is some(changes) { leaks(start, varied(start, changes), viewer, script) }
+}
+
+// Whether a leak is kept exactly if one was counted, and `has_observed` is true to its name. In a
+// pair that's the same, the viewer sees just what she does of `start`.
 spec fn is_sound<World: System>(
   found: Search<World.Change>,
   start: World,
@@ -13,9 +83,6 @@ spec fn is_sound<World: System>(
 ) -> Bool {
   (found.first_leak is none) == (found.counts.leaked == 0)
     and found.has_observed == (found.counts.same > 0 and sees_anything(start, viewer, script))
-    and if found.first_leak is some(changes) {
-      leaks(start, varied(start, changes), viewer, script)
-    }
 }
 
 // Once no sequence can be extended, the search may stop.
@@ -95,13 +162,39 @@ proof fn none_is_missed<World: System>(
 ) {
   spec endings = endings_of(start, sequences_up_to(start, viewer, max_changes), viewer, script)
 
+  require endings.count_of(none) == 0
+
+  claim all_are_hidden(start, viewer, max_changes)
   claim if endings.count_of(:leaked) == 0 { none_leaks(start, viewer, script, max_changes) }
 
   prove every changes: List<World.Change> {
     if 1 <= changes.size <= max_changes and is_on_offer(start, changes, viewer) {
-      is_among(ending_of(start, changes, viewer, script), endings)
+      is_among(ending_of(start, varied(start, changes), viewer, script), endings)
     }
   } by {
     is_listed(start, changes, viewer, max_changes)
   }
+}
+
+proof fn stays_on_offer<World: System>(
+  start: World,
+  earlier: [World.Change],
+  change: World.Change,
+  viewer: World.Viewer,
+) {
+  require is_on_offer(start, earlier, viewer)
+  require is_among(change, varied(start, earlier).hidden_changes(viewer))
+  claim is_on_offer(start, earlier + [change], viewer)
+}
+
+// Names the sequence that shows that not all of them are hidden.
+proof fn one_is_not_hidden<World: System>(
+  start: World,
+  changes: List<World.Change>,
+  viewer: World.Viewer,
+  script: [World.Action],
+) {
+  require changes.size >= 1 and is_on_offer(start, changes, viewer)
+  require compare(start, varied(start, changes), viewer, script) is :not_hidden
+  claim not all_are_hidden(start, viewer, changes.size)
 }

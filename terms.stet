@@ -175,6 +175,27 @@ spec fn none_leaks<World: System>(
   }
 }
 
+// Whether each sequence of up to this many of the changes on offer leaves alone what the viewer may
+// know. One that alters a fact that's published at the start is let off, since it's discarded.
+spec fn all_are_hidden<World: System>(
+  start: World,
+  viewer: World.Viewer,
+  max_changes: Int,
+) -> Bool {
+  opaque
+
+  every changes: List<World.Change> {
+    if 1 <= changes.size <= max_changes and is_on_offer(start, changes, viewer) {
+      is_hidden(start, varied(start, changes), viewer)
+    }
+  }
+}
+
+spec fn is_hidden<World: System>(start: World, changed: World, viewer: World.Viewer) -> Bool {
+  start.may_know(viewer) == changed.may_know(viewer)
+    or start.published(viewer) != changed.published(viewer)
+}
+
 spec fn is_on_offer<World: System>(
   start: World,
   changes: [World.Change],

@@ -103,6 +103,14 @@ test "a change to what the viewer may know is refused, even if it takes two" {
   }
 }
 
+test "a change to what the viewer may know is refused, however many come before it" {
+  expect telltale.check(Careless { offers: [2] }, ["bo"], [1], max_changes: 4).is_clean()
+  expect telltale.check(Careless { offers: [2] }, ["bo"], [1], max_changes: 5) fails NotHidden {
+    viewer: "bo",
+    change: "2, then 2, then 2, then 2, then 2",
+  }
+}
+
 test "a change that does nothing isn't a pass" {
   finding = telltale.check(Careless { offers: [0] }, ["bo"], [1]).findings[0]
   expect finding.verdict is :inconclusive(:no_changes) and finding.counts == Counts { unchanged: 2 }
