@@ -2,7 +2,7 @@
 
 part of telltale
 
-import ./reduce { reduce, without }
+import ./reduce { cut_is_subsequence, is_subsequence, reduce, subsequences_chain, without }
 
 pub type Leak<World: System> {
   pub readonly viewer: World.Viewer,
@@ -30,17 +30,29 @@ fn reduce_leak<World: System>(
   proved require leaks(start, varied(start, changes), viewer, script)
   claim identical(result.original.start, start) and identical(result.viewer, viewer)
   claim result.is_real() and result.is_reduced()
+  claim is_subsequence(result.script, script) and is_subsequence(result.changes, changes)
+  claim identical(result.changes, changes) or are_offered(start, result.changes, viewer)
+
+  proof {
+    cut_is_subsequence(script, 0, 0)
+    cut_is_subsequence(changes, 0, 0)
+  }
 
   // With fewer actions, a change may no longer be needed, and the other way around.
   var kept_changes = copy changes, kept_script = copy script
   loop {
     // What's kept always leaks, which is why the panic below can't happen.
     invariant leaks(start, varied(start, kept_changes), viewer, kept_script)
+    invariant is_subsequence(kept_script, script) and is_subsequence(kept_changes, changes)
+    invariant identical(kept_changes, changes) or are_offered(start, kept_changes, viewer)
     decreases kept_changes.size
 
+    spec script_before = kept_script
     changed = vary(start, kept_changes)
     kept_script = reduce(kept_script, actions => leaks(start, changed, viewer, actions))
     fewer = reduce(kept_changes, rest => leaks_through(start, rest, viewer, kept_script))
+    proof subsequences_chain(kept_script, script_before, script)
+    proof subsequences_chain(fewer, kept_changes, changes)
     if fewer.size < kept_changes.size {
       kept_changes = fewer
       continue

@@ -4,17 +4,21 @@
 // can be removed from the result, though a shorter list may exist.
 pub fn reduce<T: Copy + Owned>(items: [T], holds: pure fn([T]) -> Bool) -> List<T> {
   claim every at in 0..result.size { not holds(without(result, at, at + 1)) }
-  claim result.size <= items.size
+  claim result.size <= items.size and is_subsequence(result, items)
   claim if result.size == items.size { identical(result, items) } else { holds(result) }
+
+  proof cut_is_subsequence(items, 0, 0)
 
   // Wide cuts come first, since most of a long list is usually irrelevant.
   var kept = copy items, width = max(items.size / 2, 1)
   loop {
-    invariant kept.size <= items.size
+    invariant kept.size <= items.size and is_subsequence(kept, items)
     decreases kept.size + width
 
     size_before = kept.size
+    spec before = kept
     kept = sweep(kept, width, holds)
+    proof subsequences_chain(kept, before, items)
     if width == 1 and kept.size == size_before { return kept }
     width = max(width / 2, 1)
   }
@@ -24,15 +28,16 @@ pub fn reduce<T: Copy + Owned>(items: [T], holds: pure fn([T]) -> Bool) -> List<
 // only there for a later one can't go until that one has.
 fn sweep<T: Copy + Owned>(items: [T], width: Size, holds: pure fn([T]) -> Bool) -> List<T> {
   require width > 0
-  claim result.size <= items.size
+  claim result.size <= items.size and is_subsequence(result, items)
   claim if result.size == items.size { identical(result, items) } else { holds(result) }
   claim if result.size == items.size and width == 1 {
     every at in 0..items.size { not holds(without(items, at, at + 1)) }
   }
 
+  proof cut_is_subsequence(items, 0, 0)
   var kept = copy items, end = items.size
   while end > 0 {
-    invariant end <= kept.size <= items.size
+    invariant end <= kept.size <= items.size and is_subsequence(kept, items)
     invariant if kept.size == items.size { identical(kept, items) } else { holds(kept) }
     invariant if kept.size == items.size and width == 1 {
       every at in end..items.size { not holds(without(items, at, at + 1)) }
@@ -40,6 +45,8 @@ fn sweep<T: Copy + Owned>(items: [T], width: Size, holds: pure fn([T]) -> Bool) 
 
     from = max(end - width, 0)
     candidate = without(kept, from, end)
+    proof cut_is_subsequence(kept, from, end)
+    proof subsequences_chain(candidate, kept, items)
     if holds(candidate) { kept = candidate }
     end = from
   }
@@ -54,4 +61,49 @@ pub fn without<T: Copy + Owned>(items: [T], from: Size, end: Size) -> List<T> {
   var rest = copy items[..from]
   rest.extend(items[end..])
   rest
+}
+
+// Whether `short` is `long` with none or more items left out, and the rest in their order.
+pub spec fn is_subsequence<T: Exact>(short: [T], long: [T]) -> Bool {
+  decreases long.size
+  claim if result { short.size <= long.size }
+
+  if short.size == 0 { return true }
+  if long.size == 0 { return false }
+  is_subsequence(short, long[..long.size - 1])
+    or (identical(short[short.size - 1], long[long.size - 1])
+      and is_subsequence(short[..short.size - 1], long[..long.size - 1]))
+}
+
+pub proof fn subsequences_chain<T: Exact>(short: [T], middle: [T], long: [T]) {
+  require is_subsequence(short, middle) and is_subsequence(middle, long)
+  decreases long.size
+  claim is_subsequence(short, long)
+
+  if short.size == 0 { return }
+  (short_rest, middle_rest, long_rest) =
+    (short[..short.size - 1], middle[..middle.size - 1], long[..long.size - 1])
+  if is_subsequence(middle, long_rest) {
+    subsequences_chain(short, middle, long_rest)
+  } else if is_subsequence(short, middle_rest) {
+    subsequences_chain(short, middle_rest, long_rest)
+  } else {
+    subsequences_chain(short_rest, middle_rest, long_rest)
+  }
+}
+
+pub proof fn cut_is_subsequence<T: Exact>(items: [T], from: Int, end: Int) {
+  require 0 <= from <= end <= items.size
+  decreases items.size
+  claim is_subsequence(items[..from] + items[end..], items)
+
+  if items.size == 0 { return }
+  last = items.size - 1
+  cut_is_subsequence(items[..last], min(from, last), min(end, last))
+  if end <= last {
+    prove identical(
+      (items[..from] + items[end..])[..from + last - end],
+      items[..last][..from] + items[..last][end..],
+    )
+  }
 }

@@ -61,7 +61,7 @@ proof fn first_leaking_joins<World: System>(
   }
 }
 
-// Whether the changes that were kept, if any, leak.
+// Whether the changes that were kept, if any, are on offer and leak.
 spec fn keeps_a_leak<World: System>(
   found: Search<World.Change>,
   start: World,
@@ -70,7 +70,9 @@ spec fn keeps_a_leak<World: System>(
 ) -> Bool {
   opaque
 
-  if found.first_leak is some(changes) { leaks(start, varied(start, changes), viewer, script) }
+  if found.first_leak is some(changes) {
+    is_on_offer(start, changes, viewer) and leaks(start, varied(start, changes), viewer, script)
+  }
 }
 
 // Whether a leak is kept exactly if one was counted, and `has_observed` is true to its name. In a

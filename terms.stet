@@ -138,12 +138,17 @@ spec fn Finding.is_right(
   script: [World.Action],
   max_changes: Int,
 ) -> Bool {
-  endings = endings_of(start, sequences_up_to(start, viewer, max_changes), viewer, script)
+  sequences = sequences_up_to(start, viewer, max_changes)
+  endings = endings_of(start, sequences, viewer, script)
   identical(@viewer, viewer) and @counts.tallies(endings, Counts {}) and match @verdict {
     :leak(leak) => identical(leak.viewer, viewer)
       and identical(leak.original.start, start)
       and leak.is_real()
       and leak.is_reduced()
+      and is_subsequence(leak.script, script)
+      and first_leaking(start, sequences, viewer, script) is some(first)
+      and is_subsequence(leak.changes, first)
+      and (is_on_offer(start, leak.changes, viewer) or are_offered(start, leak.changes, viewer))
     :no_leak => none_leaks(start, viewer, script, max_changes)
       and @counts.leaked == 0
       and @counts.same > 0
