@@ -3,4 +3,4 @@
 
 pub module
 
-part system, run, compare, search, search_proof, leak, report, describe, terms, pair_terms
+part system, run, compare, search, search_proof, leak, report, describe, terms, pair_terms, promises
