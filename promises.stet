@@ -2,6 +2,64 @@
 
 part of telltale
 
+// A check that compared nothing never says that all is well.
+pub proof fn clean_means_compared<World: System>(
+  start: World,
+  viewers: [World.Viewer],
+  script: [World.Action],
+  max_changes: MaxChanges,
+) {
+  claim if check(start, viewers, script, max_changes) returns report and report.is_clean() {
+    viewers.size > 0
+      and every viewer in viewers { was_compared(start, viewer, script, max_changes) }
+  }
+
+  if check(start, viewers, script, max_changes) returns report and report.is_clean() {
+    prove every at, viewer in viewers { was_compared(start, viewer, script, max_changes) } by {
+      no_leak_means_compared(report.findings[at], start, viewer, script, max_changes)
+    }
+  }
+}
+
+// Whether the viewer observes something, and some changes make another world, which looks the same
+// to her at every step.
+spec fn was_compared<World: System>(
+  start: World,
+  viewer: World.Viewer,
+  script: [World.Action],
+  max_changes: Int,
+) -> Bool {
+  opaque
+
+  (any step in 0..=script.size { seen_at(start, viewer, script, step).size > 0 })
+    and any changes in sequences_up_to(start, viewer, max_changes) {
+      not identical(varied(start, changes), start)
+        and agrees_before(start, varied(start, changes), viewer, script, script.size + 1)
+    }
+}
+
+proof fn no_leak_means_compared<World: System>(
+  finding: Finding<World>,
+  start: World,
+  viewer: World.Viewer,
+  script: [World.Action],
+  max_changes: Int,
+) {
+  require finding.is_right(start, viewer, script, max_changes) and finding.verdict is :no_leak
+  claim was_compared(start, viewer, script, max_changes)
+
+  sequences = sequences_up_to(start, viewer, max_changes)
+  endings = endings_of(start, sequences, viewer, script)
+  prove any step in 0..=script.size { seen_at(start, viewer, script, step).size > 0 }
+  prove any ending in endings { ending == :same }
+  if endings.find_where(ending => ending == :same) is some(at) {
+    changed = varied(start, sequences[at])
+    prove ending_of(start, changed, viewer, script) == :same
+    prove not identical(changed, start)
+    prove agrees_before(start, changed, viewer, script, script.size + 1)
+  }
+}
+
 // A leak's script ends at the step that leaks, so no published fact differs anywhere in its runs.
 pub proof fn leak_ends_its_script<World: System>(leak: Leak<World>) {
   spec (original, changed, viewer, script) =
