@@ -33,16 +33,13 @@ fn reduce_leak<World: System>(
   claim is_subsequence(result.script, script) and is_subsequence(result.changes, changes)
   claim identical(result.changes, changes) or are_offered(start, result.changes, viewer)
 
-  proof {
-    cut_is_subsequence(script, 0, 0)
-    cut_is_subsequence(changes, 0, 0)
-  }
-
   // With fewer actions, a change may no longer be needed, and the other way around.
   var kept_changes = copy changes, kept_script = copy script
   loop {
     // What's kept always leaks, which is why the panic below can't happen.
     invariant leaks(start, varied(start, kept_changes), viewer, kept_script)
+
+    // Things are only ever left out, and a change only if the rest are then on offer.
     invariant is_subsequence(kept_script, script) and is_subsequence(kept_changes, changes)
     invariant identical(kept_changes, changes) or are_offered(start, kept_changes, viewer)
     decreases kept_changes.size

@@ -61,6 +61,7 @@ proof fn no_leak_means_compared<World: System>(
 }
 
 // A leak's script ends at the step that leaks, so no published fact differs anywhere in its runs.
+// The `if` only supposes that the developer's code returns on the script without its last action.
 pub proof fn leak_ends_its_script<World: System>(leak: Leak<World>) {
   spec (original, changed, viewer, script) =
     (leak.original.start, leak.changed.start, leak.viewer, leak.script)
@@ -86,6 +87,7 @@ pub proof fn leak_ends_its_script<World: System>(leak: Leak<World>) {
   }
 }
 
+// Leaving out the last action changes none of the steps before it.
 proof fn earlier_steps_stay<World: System>(
   start: World,
   viewer: World.Viewer,

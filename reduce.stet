@@ -7,12 +7,9 @@ pub fn reduce<T: Copy + Owned>(items: [T], holds: pure fn([T]) -> Bool) -> List<
   claim result.size <= items.size and is_subsequence(result, items)
   claim if result.size == items.size { identical(result, items) } else { holds(result) }
 
-  proof cut_is_subsequence(items, 0, 0)
-
   // Wide cuts come first, since most of a long list is usually irrelevant.
   var kept = copy items, width = max(items.size / 2, 1)
   loop {
-    invariant kept.size <= items.size and is_subsequence(kept, items)
     decreases kept.size + width
 
     size_before = kept.size
@@ -34,10 +31,8 @@ fn sweep<T: Copy + Owned>(items: [T], width: Size, holds: pure fn([T]) -> Bool) 
     every at in 0..items.size { not holds(without(items, at, at + 1)) }
   }
 
-  proof cut_is_subsequence(items, 0, 0)
   var kept = copy items, end = items.size
   while end > 0 {
-    invariant end <= kept.size <= items.size and is_subsequence(kept, items)
     invariant if kept.size == items.size { identical(kept, items) } else { holds(kept) }
     invariant if kept.size == items.size and width == 1 {
       every at in end..items.size { not holds(without(items, at, at + 1)) }
@@ -100,10 +95,4 @@ pub proof fn cut_is_subsequence<T: Exact>(items: [T], from: Int, end: Int) {
   if items.size == 0 { return }
   last = items.size - 1
   cut_is_subsequence(items[..last], min(from, last), min(end, last))
-  if end <= last {
-    prove identical(
-      (items[..from] + items[end..])[..from + last - end],
-      items[..last][..from] + items[..last][end..],
-    )
-  }
 }

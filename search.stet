@@ -76,29 +76,13 @@ fn search<World: System>(
       invariant keeps_a_leak(found, start, viewer, script)
 
       spec middle = found
+      spec added = extensions(start, earlier, viewer)
       try_extensions(edit found, start, earlier, viewer, script)
-      proof records_join(
-        before,
-        middle,
-        found,
-        start,
-        longer,
-        extensions(start, earlier, viewer),
-        viewer,
-        script,
-      )
+      proof records_join(before, middle, found, start, longer, added, viewer, script)
     }
 
-    proof records_join(
-      Search {},
-      before,
-      found,
-      start,
-      tried,
-      sequences_of(start, viewer, size),
-      viewer,
-      script,
-    )
+    spec latest = sequences_of(start, viewer, size)
+    proof records_join(Search {}, before, found, start, tried, latest, viewer, script)
 
     if size == max_changes { return found }
 
@@ -178,13 +162,13 @@ fn extend_all<World: System>(
 
   var longer = List<List<World.Change>>()
   for done, earlier in sequences {
+    // The order is kept, so the pairs are run in the order that the claims list them.
     invariant identical(longer, extensions_of_all(start, sequences[..done], viewer))
 
     spec before = longer
     for at, change in vary(start, earlier).hidden_changes(viewer) {
       invariant identical(longer, before + extensions(start, earlier, viewer)[..at])
 
-      proof stays_on_offer(start, earlier, change, viewer)
       longer.push(earlier + [change])
     }
   }

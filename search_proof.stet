@@ -21,6 +21,7 @@ spec fn is_record_after<World: System>(
     )
 }
 
+// Adding some pairs and then others is the same as adding them all.
 proof fn records_join<World: System>(
   first: Search<World.Change>,
   middle: Search<World.Change>,
@@ -36,10 +37,6 @@ proof fn records_join<World: System>(
   claim is_record_after(last, first, start, a + b, viewer, script)
 
   first_leaking_joins(start, a, b, viewer, script)
-  prove identical(
-    endings_of(start, a + b, viewer, script),
-    endings_of(start, a, viewer, script) + endings_of(start, b, viewer, script),
-  )
 }
 
 proof fn first_leaking_joins<World: System>(
@@ -57,7 +54,6 @@ proof fn first_leaking_joins<World: System>(
 
   if b.size > 0 {
     first_leaking_joins(start, a, b[..b.size - 1], viewer, script)
-    prove identical((a + b)[..a.size + b.size - 1], a + b[..b.size - 1])
   }
 }
 
@@ -117,8 +113,6 @@ proof fn is_listed_by_size<World: System>(
     is_listed_by_size(start, changes, viewer, size - 1)
     earlier = changes[..size - 1]
     prove identical(changes[..size], earlier + [changes[size - 1]])
-    prove is_among(changes[size - 1], varied(start, earlier).hidden_changes(viewer))
-    prove is_among(changes[..size], extensions(start, earlier, viewer))
     is_extended(start, sequences_of(start, viewer, size - 1), earlier, changes[..size], viewer)
   }
 }
@@ -156,6 +150,7 @@ proof fn is_listed<World: System>(
   }
 }
 
+// What holds of every pair that was counted holds of every sequence on offer.
 proof fn none_is_missed<World: System>(
   start: World,
   viewer: World.Viewer,
