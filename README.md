@@ -92,11 +92,29 @@ A finding also has `counts` of the pairs that were `same`, `leaked`, `discarded`
 A clean report covers only your script, your changes and what you observe. It says nothing of timing, and changed worlds are compared with `start` and not with each other.
 
 ## What's proved
-These hold for any system, whenever the call returns.
-- A reported leak's two worlds start equal in `may_know`, and the second is the first with the reported changes made. `compare` never calls a pair the same or leaked unless it starts equal in that way.
-- Its step is the first at which the viewer's observations differ, no published fact differs up to and including that step, and its runs hold exactly what she observes.
-- Leaving out any one of its actions loses the leak. So does leaving out any one change, unless that leaves a change that isn't on offer.
-- If any sequence of up to `max_changes` offered changes leaks, the verdict is a leak.
-- `compare` discards a pair only at the first step where a published fact differs, with no leak before it.
+These hold for any system, whenever the call returns or fails. They suppose that your own members return, and don't panic or run forever.
 
-The rest is only tested, mostly against a model on random state machines: the counts, when a verdict is inconclusive, when `check` fails with `NotHidden`, that a reduced script comes from yours, that its changes are on offer, and the printed report.
+**A leak**
+- Its two worlds start equal in `may_know`, and the second is the first with the reported changes made.
+- Its step is the first at which the viewer's observations differ, and its script ends there. No published fact differs in its runs, which hold exactly what she observes.
+- Its actions are from your script, and its changes are from the first pair that leaked, both in their order. Each change is on offer when its turn comes, or is `==` to one that is.
+- Leaving out any one of its actions loses the leak. So does leaving out any one change, unless that leaves a change that isn't `==` to one on offer.
+
+**A check**
+- It fails with `NotHidden` exactly if, for some viewer, up to `max_changes` offered changes alter `may_know` and leave the facts that are published at the start alone.
+- Otherwise it has a finding for each viewer, in order. Each sequence of up to `max_changes` offered changes is counted once, as same, leaked, discarded or unchanged, by what `compare` says of it and whether its world is `==` to `start`.
+- The verdict is a leak exactly if one of those sequences leaks. Otherwise it's `:no_leak` exactly if a pair was the same, the viewer observed something, and `start` is `==` to itself. An inconclusive verdict names the gap that applies.
+- A report is clean exactly if it has viewers and all have `:no_leak`, and `require_clean` fails unless it is. So in a clean report, each viewer observed something, and a really different world looked the same to her at every step.
+
+**One pair**
+- `compare` never calls a pair the same or leaked unless it starts equal in `may_know`, and it misses no leak.
+- It discards a pair only at the first step where a published fact differs, with no leak before it. It calls a pair the same only if nothing differed, and then counts the viewer's observations rightly.
+
+The proofs stop at what you supply. They can't tell whether `may_know`, your observations and your changes describe your system, or whether a change that makes a different world varies anything that matters. Nor do they say that a check ends, or how long it takes.
+
+## What's only tested
+- The printed report, and which viewer and changes a `NotHidden` names.
+- `Outcome.observation`, and the defaults: `max_changes = 2`, and no facts or observations for the optional members.
+- A check of 2,550 pairs, and the reducing of a script of 100,000 actions, in test/large.stet.
+
+tests/model.tests also compares `check` and `compare` with a plain model on random state machines, in case a claim shares a mistake with the code.
