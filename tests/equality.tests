@@ -1,0 +1,79 @@
+// Systems whose values == misjudges. It overlooks a Set's order and a zero's sign, and it says that
+// a NaN differs from itself.
+
+import telltale { Observation, Outcome, System }
+
+// The first name of the Set that's pinned shows, and only "b" makes a difference.
+data Shelf { names: Set<Text>, pinned: Text = "" }
+type ShelfChange = reverse_names | pin(Set<Text>)
+
+Shelf is System {
+  fn step(edit self, _action: Int) -> Bool { @pinned == "b" }
+
+  fn observe_step(
+    self,
+    _viewer: Text,
+    _action: Int,
+    outcome: Outcome<Bool, Self.Failure>,
+  ) -> List<Observation> {
+    [outcome.observation()]
+  }
+
+  fn may_know(self, _viewer: Text) -> Int { 0 }
+  fn hidden_changes(self, _viewer: Text) -> List<ShelfChange> { [:reverse_names, :pin(@names)] }
+
+  fn apply(edit self, change: ShelfChange) {
+    match change {
+      :reverse_names => @names = Set.of(@names.keys().reversed())
+      :pin(names) => @pinned = names.keys()[0]
+    }
+  }
+}
+
+test "a change stays if the next is only == to one that's on offer without it" {
+  report = telltale.check(Shelf { names: Set.of(["a", "b"]) }, ["bo"], [1])
+  :leak(leak) = report.findings[0].verdict else panic("the leak was missed")
+  expect "{leak.changes}" == `[reverse_names, pin(Set { "b", "a" })]`
+}
+
+// Anyone can read the hidden reading. An audit publishes whether it matches the log.
+data Gauge { reading: F64 = 0.0, is_logged: Bool = false, is_audited: Bool = false, offer: F64 }
+type GaugeChange = log | set(F64)
+
+Gauge is System {
+  fn step(edit self, action: Text) -> F64 {
+    if action == "audit" { @is_audited = true }
+    if action == "read" { @reading } else { 0.0 }
+  }
+
+  fn observe_step(
+    self,
+    _viewer: Text,
+    _action: Text,
+    outcome: Outcome<F64, Self.Failure>,
+  ) -> List<Observation> {
+    [outcome.observation()]
+  }
+
+  fn may_know(self, _viewer: Text) -> Int { 0 }
+
+  fn published(self, _viewer: Text) -> List<Text> {
+    if @is_audited and @is_logged != (@reading != 0.0) { ["the log is wrong"] } else { [] }
+  }
+
+  fn hidden_changes(self, _viewer: Text) -> List<GaugeChange> { [:log, :set(@offer)] }
+
+  fn apply(edit self, change: GaugeChange) {
+    match change {
+      :log => @is_logged = true
+      :set(reading) => @reading = reading
+    }
+  }
+}
+
+test "a change that isn't needed goes, though the one beside it holds a NaN" {
+  offer = each(1.0, 0.0 / 0.0)
+  report = telltale.check(Gauge { offer }, ["bo"], ["audit", "read"])
+  :leak(leak) = report.findings[0].verdict else panic("the leak was missed")
+  expect "{leak.changes}" == "[set({offer})]" and leak.script == ["read"]
+}
