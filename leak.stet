@@ -27,11 +27,11 @@ fn reduce_leak<World: System>(
   viewer: World.Viewer,
   script: [World.Action],
 ) -> Leak<World> {
-  proved require leaks(start, varied(start, changes), viewer, script)
+  proved require is_offered_leak(start, changes, viewer, script)
   claim identical(result.original.start, start) and identical(result.viewer, viewer)
   claim result.is_real() and result.is_reduced()
   claim is_subsequence(result.script, script) and is_subsequence(result.changes, changes)
-  claim identical(result.changes, changes) or are_offered(start, result.changes, viewer)
+  claim is_on_offer(start, result.changes, viewer)
 
   // With fewer actions, a change may no longer be needed, and the other way around.
   var kept_changes = copy changes, kept_script = copy script

@@ -125,8 +125,18 @@ spec fn Leak.is_reduced(self) -> Bool {
     not leaks(@original.start, @changed.start, @viewer, without(@script, at, at + 1))
   })
     and every at in 0..@changes.size {
-      not leaks_through(@original.start, without(@changes, at, at + 1), @viewer, @script)
+      not is_offered_leak(@original.start, without(@changes, at, at + 1), @viewer, @script)
     }
+}
+
+// Whether these very changes are on offer, and leak.
+spec fn is_offered_leak<World: System>(
+  start: World,
+  changes: [World.Change],
+  viewer: World.Viewer,
+  script: [World.Action],
+) -> Bool {
+  is_on_offer(start, changes, viewer) and leaks(start, varied(start, changes), viewer, script)
 }
 
 // Whether a finding is about this viewer, counts each of her pairs once, and has a verdict that's
@@ -148,7 +158,7 @@ spec fn Finding.is_right(
       and is_subsequence(leak.script, script)
       and first_leaking(start, sequences, viewer, script) is some(first)
       and is_subsequence(leak.changes, first)
-      and (is_on_offer(start, leak.changes, viewer) or are_offered(start, leak.changes, viewer))
+      and is_on_offer(start, leak.changes, viewer)
     :no_leak => none_leaks(start, viewer, script, max_changes)
       and @counts.leaked == 0
       and @counts.same > 0

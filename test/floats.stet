@@ -1,0 +1,36 @@
+// A generic claim is proved at a sample type, whose == is exact, and at the types that this
+// folder's programs give it. This one has the claims proved at a system of floats too, where ==
+// says that 0.0 is -0.0, and that a NaN isn't itself.
+
+import telltale { Observation, Outcome, System }
+
+data Floats { known: F64, hidden: F64, offers: List<F64> }
+
+Floats is System {
+  fn step(edit self, action: F64) -> F64 { action / @hidden }
+
+  fn observe_step(
+    self,
+    _viewer: F64,
+    _action: F64,
+    outcome: Outcome<F64, Self.Failure>,
+  ) -> List<Observation> {
+    [outcome.observation()]
+  }
+
+  fn may_know(self, _viewer: F64) -> F64 { @known }
+  fn hidden_changes(self, _viewer: F64) -> List<F64> { @offers }
+
+  // Each change alters what's on offer next, and may alter what's known.
+  fn apply(edit self, change: F64) {
+    if @offers.pop() is some(last) { @known = last }
+    @hidden = change
+  }
+}
+
+// Without a main, this file would take the sample type's place, and not be proved beside it.
+fn main() {
+  start = Floats { known: 0.0, hidden: 0.0, offers: [0.0, -0.0] }
+  report = telltale.check(start, [0.0], [1.0])
+  if report.findings[0].verdict is not :leak(_) { panic("the sign of a hidden zero was missed") }
+}
