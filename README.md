@@ -92,13 +92,13 @@ A finding also has `counts` of the pairs that were `same`, `leaked`, `discarded`
 A clean report covers only your script, your changes and what you observe. It says nothing of timing, and changed worlds are compared with `start` and not with each other.
 
 ## What's proved
-These hold for any system, whenever the call returns or fails. They suppose that your own members return, and don't panic or run forever.
+These are proved for a system of which the prover knows nothing but that its `==` is exact, and for those in demo/ and test/. One of those is made of floats, whose `==` isn't exact. Maps, Sets and an `==` of your own are only tested. The proofs cover the calls that return or fail, and suppose that your own members return, and don't panic or run forever.
 
 **A leak**
 - Its two worlds start equal in `may_know`, and the second is the first with the reported changes made.
 - Its step is the first at which the viewer's observations differ, and its script ends there. No published fact differs in its runs, which hold exactly what she observes.
-- Its actions are from your script, and its changes are from the first pair that leaked, both in their order. Each change is on offer when its turn comes, or is `==` to one that is.
-- Leaving out any one of its actions loses the leak. So does leaving out any one change, unless that leaves a change that isn't `==` to one on offer.
+- Its actions are from your script, in their order. Its changes print as some of the first leaking pair's do, in their order, and each is the very one that's on offer when its turn comes.
+- Leaving out any one of its actions loses the leak. So does leaving out any one change, unless a later one is then no longer on offer.
 
 **A check**
 - It fails with `NotHidden` exactly if, for some viewer, up to `max_changes` offered changes alter `may_know` and leave the facts that are published at the start alone.

@@ -30,28 +30,35 @@ fn reduce_leak<World: System>(
   proved require is_offered_leak(start, changes, viewer, script)
   claim identical(result.original.start, start) and identical(result.viewer, viewer)
   claim result.is_real() and result.is_reduced()
-  claim is_subsequence(result.script, script) and is_subsequence(result.changes, changes)
+  claim is_subsequence(result.script, script)
+  claim is_subsequence(texts_of(result.changes), texts_of(changes))
   claim is_on_offer(start, result.changes, viewer)
+
+  proof cut_is_subsequence(texts_of(changes), 0, 0)
 
   // With fewer actions, a change may no longer be needed, and the other way around.
   var kept_changes = copy changes, kept_script = copy script
   loop {
-    // What's kept always leaks, which is why the panic below can't happen.
-    invariant leaks(start, varied(start, kept_changes), viewer, kept_script)
+    // What's kept is always on offer and leaks, which is why the panic below can't happen.
+    invariant is_offered_leak(start, kept_changes, viewer, kept_script)
 
-    // Things are only ever left out, and a change only if the rest are then on offer.
-    invariant is_subsequence(kept_script, script) and is_subsequence(kept_changes, changes)
-    invariant identical(kept_changes, changes) or are_offered(start, kept_changes, viewer)
+    // Things are only ever left out.
+    invariant is_subsequence(kept_script, script)
+    invariant is_subsequence(texts_of(kept_changes), texts_of(changes))
     decreases kept_changes.size
 
     spec script_before = kept_script
     changed = vary(start, kept_changes)
     kept_script = reduce(kept_script, actions => leaks(start, changed, viewer, actions))
-    fewer = reduce(kept_changes, rest => leaks_through(start, rest, viewer, kept_script))
     proof subsequences_chain(kept_script, script_before, script)
-    proof subsequences_chain(fewer, kept_changes, changes)
+
+    // Leaving out a change alters what's on offer after it, and `apply` is promised only what is.
+    // So the rest are looked up again among the offers.
+    fewer = reduce(kept_changes, rest => leaks_through(start, rest, viewer, kept_script))
     if fewer.size < kept_changes.size {
-      kept_changes = fewer
+      proof texts_are_subsequence(fewer, kept_changes)
+      proof subsequences_chain(texts_of(fewer), texts_of(kept_changes), texts_of(changes))
+      kept_changes = leaking_matches(start, fewer, viewer, kept_script)[0]
       continue
     }
 
@@ -77,30 +84,14 @@ fn leaks<World: System>(
   compare(original, changed, viewer, script) is :leaked(_)
 }
 
-// Whether these changes can be made, and then leak.
+// Whether these changes, or others that print as they do, can be made and then leak.
 fn leaks_through<World: System>(
   start: World,
   changes: [World.Change],
   viewer: World.Viewer,
   script: [World.Action],
 ) -> Bool {
-  are_offered(start, changes, viewer) and leaks(start, vary(start, changes), viewer, script)
-}
+  claim if is_offered_leak(start, changes, viewer, script) { result }
 
-// Whether each change is on offer when its turn comes. It may not be once an earlier one is left
-// out, and `apply` is promised only those that are.
-fn are_offered<World: System>(start: World, changes: [World.Change], viewer: World.Viewer) -> Bool {
-  claim result == every at, change in changes {
-    varied(start, changes[..at]).hidden_changes(viewer).has(change)
-  }
-
-  var world = copy start
-  for done, change in changes {
-    invariant identical(world, varied(start, changes[..done]))
-
-    if not world.hidden_changes(viewer).has(change) { return false }
-    world.apply(change)
-  }
-
-  true
+  not leaking_matches(start, changes, viewer, script).is_empty()
 }

@@ -91,6 +91,8 @@ fn offers_of<World: System>(world: World, viewer: World.Viewer) -> List<World.Ch
   world.hidden_changes(viewer)
 }
 
+fn text_of<Change: Shown>(change: Change) -> Text? { "{change}" }
+
 fn ending_of<World: System>(
   start: World,
   changed: World,

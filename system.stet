@@ -25,7 +25,7 @@ pub fn Outcome.observation<Reply: Shown, Failure: Shown>(self) -> Observation {
 pub trait System: Copy + Owned + Equal {
   type Viewer: Copy + Owned + Shown
   type Action: Copy + Owned + Shown
-  type Change: Copy + Owned + Equal + Shown
+  type Change: Copy + Owned + Shown
   type Reply
   type Failure
   type Known: Equal

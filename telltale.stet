@@ -3,4 +3,5 @@
 
 pub module
 
-part system, run, compare, search, search_proof, leak, report, describe, terms, pair_terms, promises
+part system, run, compare, search, search_proof, leak, matches, report, describe
+part terms, pair_terms, promises

@@ -125,7 +125,12 @@ spec fn Leak.is_reduced(self) -> Bool {
     not leaks(@original.start, @changed.start, @viewer, without(@script, at, at + 1))
   })
     and every at in 0..@changes.size {
-      not is_offered_leak(@original.start, without(@changes, at, at + 1), @viewer, @script)
+      rest = without(@changes, at, at + 1)
+
+      // The `if` only supposes that this call returns, as it did when reducing made it.
+      if leaks_through(@original.start, rest, @viewer, @script) returns _ {
+        not is_offered_leak(@original.start, rest, @viewer, @script)
+      }
     }
 }
 
@@ -157,7 +162,7 @@ spec fn Finding.is_right(
       and leak.is_reduced()
       and is_subsequence(leak.script, script)
       and first_leaking(start, sequences, viewer, script) is some(first)
-      and is_subsequence(leak.changes, first)
+      and is_subsequence(texts_of(leak.changes), texts_of(first))
       and is_on_offer(start, leak.changes, viewer)
     :no_leak => none_leaks(start, viewer, script, max_changes)
       and @counts.leaked == 0
@@ -225,6 +230,11 @@ spec fn is_on_offer<World: System>(
 spec fn varied<World: System>(start: World, changes: [World.Change]) -> World {
   last = changes.last() else return start
   world_with(varied(start, changes[..changes.size - 1]), last)
+}
+
+// How each of these changes prints.
+spec fn texts_of<Change: Shown>(changes: [Change]) -> List<Text?> {
+  changes.map(change => text_of(change))
 }
 
 spec fn is_among<T: Exact>(item: T, items: [T]) -> Bool {

@@ -36,14 +36,21 @@ test "a change stays if the next is only == to one that's on offer without it" {
   expect "{leak.changes}" == `[reverse_names, pin(Set { "b", "a" })]`
 }
 
-// Anyone can read the hidden reading. An audit publishes whether it matches the log.
-data Gauge { reading: F64 = 0.0, is_logged: Bool = false, is_audited: Bool = false, offer: F64 }
+// A read gives away 1 over the hidden reading, so even a zero's sign shows. An audit publishes
+// whether the log is right that the reading was set.
+data Gauge {
+  reading: F64 = 0.0,
+  is_logged: Bool = false,
+  is_audited: Bool = false,
+  offers: List<F64>,
+}
+
 type GaugeChange = log | set(F64)
 
 Gauge is System {
   fn step(edit self, action: Text) -> F64 {
     if action == "audit" { @is_audited = true }
-    if action == "read" { @reading } else { 0.0 }
+    if action == "read" { 1.0 / @reading } else { 0.0 }
   }
 
   fn observe_step(
@@ -58,10 +65,12 @@ Gauge is System {
   fn may_know(self, _viewer: Text) -> Int { 0 }
 
   fn published(self, _viewer: Text) -> List<Text> {
-    if @is_audited and @is_logged != (@reading != 0.0) { ["the log is wrong"] } else { [] }
+    if @is_audited and @is_logged != (@reading.bits() != 0) { ["the log is wrong"] } else { [] }
   }
 
-  fn hidden_changes(self, _viewer: Text) -> List<GaugeChange> { [:log, :set(@offer)] }
+  fn hidden_changes(self, _viewer: Text) -> List<GaugeChange> {
+    [GaugeChange.log].list() + @offers.map(GaugeChange.set)
+  }
 
   fn apply(edit self, change: GaugeChange) {
     match change {
@@ -73,7 +82,14 @@ Gauge is System {
 
 test "a change that isn't needed goes, though the one beside it holds a NaN" {
   offer = each(1.0, 0.0 / 0.0)
-  report = telltale.check(Gauge { offer }, ["bo"], ["audit", "read"])
+  report = telltale.check(Gauge { offers: [offer] }, ["bo"], ["audit", "read"])
   :leak(leak) = report.findings[0].verdict else panic("the leak was missed")
   expect "{leak.changes}" == "[set({offer})]" and leak.script == ["read"]
+}
+
+test "of two changes that print alike, the one that leaks is kept" {
+  report =
+    telltale.check(Gauge { offers: each([0.0, -0.0], [-0.0, 0.0]) }, ["bo"], ["audit", "read"])
+  :leak(leak) = report.findings[0].verdict else panic("the leak was missed")
+  expect leak.changes is [:set(reading)] and reading.bits() == (-0.0).bits()
 }

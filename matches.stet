@@ -1,0 +1,77 @@
+// Finding changes again among a world's offers, once an earlier one has been left out.
+
+part of telltale
+
+// The sequences of changes on offer that print as `wanted` does, and leak.
+fn leaking_matches<World: System>(
+  start: World,
+  wanted: [World.Change],
+  viewer: World.Viewer,
+  script: [World.Action],
+) -> List<List<World.Change>> {
+  claim every changes in result {
+    is_offered_leak(start, changes, viewer, script) and texts_of(changes) == texts_of(wanted)
+  }
+
+  claim if is_offered_leak(start, wanted, viewer, script) { result.size > 0 }
+
+  offered_matches(start, wanted, viewer)
+    .filter(changes => leaks(start, vary(start, changes), viewer, script))
+}
+
+// The sequences of changes on offer that print as `wanted` does. There's seldom more than one.
+// They're matched by their text, since == wouldn't find a change that holds a NaN.
+fn offered_matches<World: System>(
+  start: World,
+  wanted: [World.Change],
+  viewer: World.Viewer,
+) -> List<List<World.Change>> {
+  claim every changes in result {
+    is_on_offer(start, changes, viewer) and texts_of(changes) == texts_of(wanted)
+  }
+
+  claim if is_on_offer(start, wanted, viewer) { is_among(wanted, result) }
+
+  var sequences: List<List<World.Change>> = [[]]
+  for at, change in wanted {
+    invariant every changes in sequences {
+      changes.size == at
+        and is_on_offer(start, changes, viewer)
+        and texts_of(changes) == texts_of(wanted[..at])
+    }
+
+    invariant if is_on_offer(start, wanted, viewer) { is_among(wanted[..at], sequences) }
+
+    longer = extend_all(start, sequences, viewer)
+    prove if is_on_offer(start, wanted, viewer) { is_among(wanted[..at + 1], longer) } by {
+      prove identical(wanted[..at + 1], wanted[..at] + [change])
+      is_extended(start, sequences, wanted[..at], wanted[..at + 1], viewer)
+    }
+
+    sequences = longer.filter(changes => print_alike(changes, wanted[..at + 1]))
+  }
+
+  sequences
+}
+
+fn print_alike<Change: Shown>(a: [Change], b: [Change]) -> Bool {
+  claim result == (texts_of(a) == texts_of(b))
+
+  a.map(change => "{change}") == b.map(change => "{change}")
+}
+
+proof fn texts_are_subsequence<Change: Shown>(short: [Change], long: [Change]) {
+  require is_subsequence(short, long)
+  decreases long.size
+  claim is_subsequence(texts_of(short), texts_of(long))
+
+  if short.size == 0 { return }
+  (short_rest, long_rest) = (short[..short.size - 1], long[..long.size - 1])
+  prove identical(texts_of(short_rest), texts_of(short)[..short.size - 1])
+  prove identical(texts_of(long_rest), texts_of(long)[..long.size - 1])
+  if is_subsequence(short, long_rest) {
+    texts_are_subsequence(short, long_rest)
+  } else {
+    texts_are_subsequence(short_rest, long_rest)
+  }
+}
