@@ -93,3 +93,38 @@ test "of two changes that print alike, the one that leaks is kept" {
   :leak(leak) = report.findings[0].verdict else panic("the leak was missed")
   expect leak.changes is [:set(reading)] and reading.bits() == (-0.0).bits()
 }
+
+// Each student may know her own mean, which is a NaN until she has a mark. Everyone is shown the
+// class's total.
+data Marks { by_student: List<List<Int>> }
+
+Marks is System {
+  fn step(edit self, _action: Int) -> Int { @by_student.sum(marks => marks.sum()) }
+
+  fn observe_step(
+    self,
+    _viewer: Int,
+    _action: Int,
+    outcome: Outcome<Int, Self.Failure>,
+  ) -> List<Observation> {
+    [outcome.observation()]
+  }
+
+  fn may_know(self, viewer: Int) -> F64 {
+    F64(@by_student[viewer].sum()) / F64(@by_student[viewer].size)
+  }
+
+  fn hidden_changes(self, viewer: Int) -> List<Int> { [1 - viewer] }
+  fn apply(edit self, student: Int) { @by_student[student].push(5) }
+}
+
+test "a NaN in what one viewer may know isn't blamed on a change, and hides no other's leak" {
+  report = telltale.check(Marks { by_student: [[], [3]] }, [0, 1], [1])
+  expect report.findings[0].verdict is :inconclusive(_)
+  expect report.findings[1].verdict is :leak(_)
+}
+
+test "a world isn't said to differ from itself in what a viewer may know" {
+  marks = Marks { by_student: [[], [3]] }
+  expect telltale.compare(marks, marks, 0, [1]) is not :not_hidden
+}
