@@ -25,6 +25,11 @@ pub fn compare<World: System>(
     == (original.published(viewer) == changed.published(viewer)
       and original.may_know(viewer) != changed.may_know(viewer))
 
+  // Worlds are only said to differ in what she may know if they really do.
+  claim if result is :not_hidden {
+    not identical(original.may_know(viewer), changed.may_know(viewer))
+  }
+
   claim if result is :same(_) {
     agrees_before(original, changed, viewer, script, script.size + 1)
   }

@@ -55,6 +55,9 @@ fn check_viewer<World: System>(
   claim succeeds == all_are_hidden(start, viewer, max_changes)
   claim if succeeds { result.is_right(start, viewer, script, max_changes) }
 
+  // No change is blamed unless one really alters what she may know.
+  claim if fails { not keep_what_is_known(start, viewer) }
+
   found = search(start, viewer, script, max_changes)
   proof none_is_missed(start, viewer, script, max_changes)
   Finding { viewer, counts: found.counts, verdict: verdict_of(found, start, viewer, script) }

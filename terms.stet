@@ -216,6 +216,15 @@ spec fn is_hidden<World: System>(start: World, changed: World, viewer: World.Vie
     or start.published(viewer) != changed.published(viewer)
 }
 
+// Whether all the changes on offer leave what the viewer may know exactly as it was.
+spec fn keep_what_is_known<World: System>(start: World, viewer: World.Viewer) -> Bool {
+  every changes: List<World.Change> {
+    if is_on_offer(start, changes, viewer) {
+      identical(varied(start, changes).may_know(viewer), start.may_know(viewer))
+    }
+  }
+}
+
 spec fn is_on_offer<World: System>(
   start: World,
   changes: [World.Change],
