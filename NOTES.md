@@ -12,7 +12,11 @@
   start, the pair is just discarded, since a viewer may know what's published.
 - **What if the world isn't `==` to itself, as when it holds a NaN?** We then can't tell whether a
   change did anything, so we call the verdict inconclusive where it would have been "no leak". Leaks
-  are still reported. The developer can give the world its own `==`.
+  are still reported. The developer can give the world its own `==`. If the NaN is in what a viewer
+  may know, none of her pairs is run and her verdict is inconclusive, until `may_know` returns its bits.
+- **Does "identical in everything the viewer may know" mean `==`?** We say yes, since code has no
+  other test. So a change that only reorders a Map that she may know, or flips a zero's sign, counts
+  as hidden, and is a leak if it shows. The alternative is to have `may_know` return text.
 
 ## Rules that must always hold
 1. The two worlds that I'm shown start out the same in everything that the viewer may know.

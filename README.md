@@ -71,7 +71,7 @@ A *world* is a value that holds all of your system's state, and its type has a l
 | `step(action)` | Carries out an action. It may fail, and the script then goes on. Reducing leaves actions out, so it should refuse one that makes no sense, and not panic. |
 | `observe_step(viewer, action, outcome)` | Lists what the viewer sees of that step, each as `:reply(text)`, `:error(text)` or `:count(name, value)`. |
 | `observe_world(viewer)` | Optional. Lists what she can see at any time. It's read at the start and after each step. |
-| `may_know(viewer)` | Returns everything in the world that she may know, as any type that has `==`. |
+| `may_know(viewer)` | Returns everything in the world that she may know, as any type that has `==`. That overlooks a Map's or a Set's order and a zero's sign, and never holds of a NaN. So return a list if she may know the order, and a float's `bits()`. |
 | `published(viewer)` | Optional. Lists the facts that she's told on purpose, as texts. It's read at the start and after each step. |
 | `hidden_changes(viewer)` | Lists the ways to vary what's hidden from her in this world. |
 | `apply(change)` | Makes one of those changes. |
@@ -83,7 +83,7 @@ These can't reach the outside world, so each run repeats exactly. If your system
 
 - `:leak(leak)` has the `changes`, the reduced `script`, the first `step` at which the observations differ, and the `original` and `changed` runs. Step 0 is the start, and step n is the reduced script's nth action.
 - `:no_leak` means that no pair leaked, and that at least one was really compared to the end.
-- `:inconclusive(gap)` means that no change did anything, every changed world was discarded, the viewer observed nothing, or the world isn't `==` to itself.
+- `:inconclusive(gap)` means that no change did anything, every changed world was discarded, the viewer observed nothing, or either the world or what she may know isn't `==` to itself.
 
 A finding also has `counts` of the pairs that were `same`, `leaked`, `discarded` and `unchanged`. A pair is discarded at the first step where a published fact differs, unless it has leaked before then. So a broad fact can hide a leak, and it's best to publish no more than you mean to. A pair is unchanged if its changes did nothing, or undid each other.
 
@@ -101,13 +101,14 @@ These are proved for a system of which the prover knows nothing but that its `==
 - Leaving out any one of its actions loses the leak. So does leaving out any one change, unless a later one is then no longer on offer.
 
 **A check**
+- If a viewer's `may_know` isn't `==` to itself in `start`, her verdict is inconclusive and her counts are 0. What follows on failing, counts and verdicts is about the other viewers.
 - It fails with `NotHidden` exactly if, for some viewer, up to `max_changes` offered changes alter `may_know` and leave the facts that are published at the start alone.
 - Otherwise it has a finding for each viewer, in order. Each sequence of up to `max_changes` offered changes is counted once, as same, leaked, discarded or unchanged, by what `compare` says of it and whether its world is `==` to `start`.
 - The verdict is a leak exactly if one of those sequences leaks. Otherwise it's `:no_leak` exactly if a pair was the same, the viewer observed something, and `start` is `==` to itself. An inconclusive verdict names the gap that applies.
 - A report is clean exactly if it has viewers and all have `:no_leak`, and `require_clean` fails unless it is. So in a clean report, each viewer observed something, and a really different world looked the same to her at every step.
 
 **One pair**
-- `compare` never calls a pair the same or leaked unless it starts equal in `may_know`, and it misses no leak.
+- `compare` never calls a pair the same or leaked unless it starts equal in `may_know`, and it misses no leak. It calls a pair not hidden only if it really differs in `may_know`.
 - It discards a pair only at the first step where a published fact differs, with no leak before it. It calls a pair the same only if nothing differed, and then counts the viewer's observations rightly.
 
 The proofs stop at what you supply. They can't tell whether `may_know`, your observations and your changes describe your system, or whether a change that makes a different world varies anything that matters. Nor do they say that a check ends, or how long it takes.

@@ -7,11 +7,14 @@ part of telltale
 // - leaked: her observations first differed at this step.
 // - discarded: a published fact first differed at this step, and nothing had leaked before it.
 // - not_hidden: the worlds differ in what she may know, so they weren't run.
+// - known_not_comparable: what she may know of the original isn't == to itself, as a NaN isn't. So
+//   there's no telling whether they differ in it, and they weren't run.
 pub type Comparison =
   | same(observations: Size)
   | leaked(step: Size)
   | discarded(step: Size)
   | not_hidden
+  | known_not_comparable
 
 // Runs a script on copies of two worlds, and stops at the first step where they differ to the
 // viewer.
@@ -21,7 +24,7 @@ pub fn compare<World: System>(
   viewer: World.Viewer,
   script: [World.Action],
 ) -> Comparison {
-  claim (result is :not_hidden)
+  claim (result is :not_hidden | :known_not_comparable)
     == (original.published(viewer) == changed.published(viewer)
       and original.may_know(viewer) != changed.may_know(viewer))
 
@@ -29,6 +32,8 @@ pub fn compare<World: System>(
   claim if result is :not_hidden {
     not identical(original.may_know(viewer), changed.may_know(viewer))
   }
+
+  claim if result is :known_not_comparable { not is_known_comparable(original, viewer) }
 
   claim if result is :same(_) {
     agrees_before(original, changed, viewer, script, script.size + 1)
@@ -54,7 +59,11 @@ pub fn compare<World: System>(
 
   // This comes before may_know, which can include the published facts.
   if original.published(viewer) != changed.published(viewer) { return :discarded(0) }
-  if original.may_know(viewer) != changed.may_know(viewer) { return :not_hidden }
+
+  known = original.may_know(viewer)
+  if known != changed.may_know(viewer) {
+    return if known == known { :not_hidden } else { :known_not_comparable }
+  }
 
   at_start = original.observe_world(viewer)
   if at_start != changed.observe_world(viewer) { return :leaked(0) }

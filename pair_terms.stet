@@ -103,6 +103,6 @@ fn ending_of<World: System>(
     :same(_) => if changed == start { :unchanged } else { :same }
     :leaked(_) => :leaked
     :discarded(_) => :discarded
-    :not_hidden => none
+    :not_hidden | :known_not_comparable => none
   }
 }

@@ -11,7 +11,7 @@ pub data Finding<World: System> { viewer: World.Viewer, counts: Counts, verdict:
 pub type Verdict<World: System> = no_leak | leak(Leak<World>) | inconclusive(Gap)
 
 // Why a viewer's pairs couldn't have shown a leak, or weren't followed to the end of the script.
-pub type Gap = no_changes | all_discarded | nothing_observed | not_comparable
+pub type Gap = no_changes | all_discarded | nothing_observed | not_comparable | known_not_comparable
 
 // For each viewer, pairs `start` with every world that up to `max_changes` of her hidden changes
 // lead to, and runs the script in both.
@@ -21,8 +21,11 @@ pub fn check<World: System>(
   script: [World.Action],
   max_changes: MaxChanges = 2,
 ) -> Report<World> fails NotHidden {
-  // It fails exactly if some changes on offer alter what a viewer may know.
-  claim succeeds == every viewer in viewers { all_are_hidden(start, viewer, max_changes) }
+  // It fails exactly if some changes on offer alter what a viewer may know, where == can tell.
+  claim succeeds == every viewer in viewers {
+    if is_known_comparable(start, viewer) { all_are_hidden(start, viewer, max_changes) }
+  }
+
   claim if succeeds { result.findings.size == viewers.size }
   claim if succeeds {
     every at, finding in result.findings {
@@ -52,11 +55,18 @@ fn check_viewer<World: System>(
   script: [World.Action],
   max_changes: MaxChanges,
 ) -> Finding<World> fails NotHidden {
-  claim succeeds == all_are_hidden(start, viewer, max_changes)
+  claim succeeds
+    == (not is_known_comparable(start, viewer) or all_are_hidden(start, viewer, max_changes))
   claim if succeeds { result.is_right(start, viewer, script, max_changes) }
 
   // No change is blamed unless one really alters what she may know.
   claim if fails { not keep_what_is_known(start, viewer) }
+
+  // If she may know a NaN, no two worlds can be shown to start out the same to her.
+  known = start.may_know(viewer)
+  if known != known {
+    return Finding { viewer, counts: Counts {}, verdict: :inconclusive(:known_not_comparable) }
+  }
 
   found = search(start, viewer, script, max_changes)
   proof none_is_missed(start, viewer, script, max_changes)

@@ -141,6 +141,7 @@ fn try_extensions<World: System>(
         proof one_is_not_hidden(start, changes, viewer, script)
         fail NotHidden { viewer: "{viewer}", change: describe_changes(changes) }
       }
+      :known_not_comparable => panic("check_viewer doesn't search for such a viewer")
     }
   }
 }

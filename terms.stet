@@ -153,6 +153,12 @@ spec fn Finding.is_right(
   script: [World.Action],
   max_changes: Int,
 ) -> Bool {
+  if not is_known_comparable(start, viewer) {
+    return identical(@viewer, viewer)
+      and @counts == Counts {}
+      and @verdict is :inconclusive(:known_not_comparable)
+  }
+
   sequences = sequences_up_to(start, viewer, max_changes)
   endings = endings_of(start, sequences, viewer, script)
   identical(@viewer, viewer) and @counts.tallies(endings, Counts {}) and match @verdict {
@@ -177,6 +183,7 @@ spec fn Finding.is_right(
         :nothing_observed => @counts.same > 0 and not sees_anything(start, viewer, script)
         :not_comparable =>
           @counts.same > 0 and sees_anything(start, viewer, script) and start != start
+        :known_not_comparable => false
       }
   }
 }
@@ -214,6 +221,10 @@ spec fn all_are_hidden<World: System>(
 spec fn is_hidden<World: System>(start: World, changed: World, viewer: World.Viewer) -> Bool {
   start.may_know(viewer) == changed.may_know(viewer)
     or start.published(viewer) != changed.published(viewer)
+}
+
+spec fn is_known_comparable<World: System>(start: World, viewer: World.Viewer) -> Bool {
+  start.may_know(viewer) == start.may_know(viewer)
 }
 
 // Whether all the changes on offer leave what the viewer may know exactly as it was.

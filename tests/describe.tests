@@ -84,10 +84,11 @@ fn reason_for(gap: Gap) -> Text {
 }
 
 test reason_for {
-  :no_changes       => "no hidden change made a different world"
-  :all_discarded    => "every changed world differed in a published fact"
-  :nothing_observed => "the viewer observed nothing"
-  :not_comparable   => "the world isn't == to itself, so its changes may have done nothing"
+  :no_changes           => "no hidden change made a different world"
+  :all_discarded        => "every changed world differed in a published fact"
+  :nothing_observed     => "the viewer observed nothing"
+  :not_comparable       => "the world isn't == to itself, so its changes may have done nothing"
+  :known_not_comparable => "what the viewer may know isn't == to itself, so no pair was run"
 }
 
 test "require_clean fails with the report, unless it's clean" {

@@ -120,11 +120,16 @@ Marks is System {
 
 test "a NaN in what one viewer may know isn't blamed on a change, and hides no other's leak" {
   report = telltale.check(Marks { by_student: [[], [3]] }, [0, 1], [1])
-  expect report.findings[0].verdict is :inconclusive(_)
+  expect report.findings[0].verdict is :inconclusive(:known_not_comparable)
   expect report.findings[1].verdict is :leak(_)
 }
 
 test "a world isn't said to differ from itself in what a viewer may know" {
   marks = Marks { by_student: [[], [3]] }
-  expect telltale.compare(marks, marks, 0, [1]) is not :not_hidden
+  expect telltale.compare(marks, marks, 0, [1]) == :known_not_comparable
+}
+
+test "turning what a viewer may know into a NaN isn't hidden" {
+  (original, changed) = (Marks { by_student: [[3], [3]] }, Marks { by_student: [[], [3]] })
+  expect telltale.compare(original, changed, 0, [1]) == :not_hidden
 }

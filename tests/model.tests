@@ -123,6 +123,7 @@ fn expect_finding(
       :discarded(_) => counts.discarded += 1
       :leaked(_) => leaking.push(route)
       :not_hidden => panic("the check should have failed")
+      :known_not_comparable => panic("a machine holds no NaN")
     }
   }
 
@@ -181,7 +182,7 @@ fn note_difference(model: Model, other: Int, script: [Int], edit kinds: Set<Text
   match model.ending(other, script) {
     :leaked(step) => kinds.add("observations {difference(a[step].seen, b[step].seen, step)}")
     :discarded(step) => kinds.add("facts {difference(a[step].facts, b[step].facts, step)}")
-    :same(_) | :not_hidden => {}
+    :same(_) | :not_hidden | :known_not_comparable => {}
   }
 }
 
