@@ -178,3 +178,33 @@ test "a NaN in the world doesn't make a pass of a change that does nothing, or h
   leaking = telltale.check(Meter { mean: 0.0 / 0.0, offer: 1 }, ["bo"], [1])
   expect leaking.findings[0].verdict is :leak(_)
 }
+
+// Each action adds to the viewer's stock, and 0 asks about it. If she's nearly out, she's told how
+// much another shop has.
+data Shop { stock: Int = 0, others_stock: Int = 0 }
+
+Shop is System {
+  fn step(edit self, added: Int) -> Int {
+    @stock += added
+    if added == 0 and 0 <= @stock <= 1 { @others_stock } else { 0 }
+  }
+
+  fn observe_step(
+    self,
+    _viewer: Text,
+    _added: Int,
+    outcome: Outcome<Int, Self.Failure>,
+  ) -> List<Observation> {
+    [outcome.observation()]
+  }
+
+  fn may_know(self, _viewer: Text) -> Int { @stock }
+  fn hidden_changes(self, _viewer: Text) -> List<Int> { [1] }
+  fn apply(edit self, more: Int) { @others_stock += more }
+}
+
+test "a leak after 2,000 deliveries and 2,000 sales is reduced within a test's limit" {
+  script = List.filled(2_000, 1) + List.filled(2_000, -1) + [0]
+  report = telltale.check(Shop {}, ["bo"], script)
+  expect report.findings[0].verdict is :leak(leak) and leak.script == [0]
+}
