@@ -1,3 +1,5 @@
+import random
+
 test "only the items that matter are kept, in their order" {
   numbers = List.filled_by(1000, i => i)
   expect reduce(numbers, rest => rest.has(700) and rest.has(3)) == [3, 700]
@@ -26,4 +28,22 @@ test "the result still holds, and wouldn't without any one item" (numbers: List<
     _ = rest.remove(at)
     expect not has_remainder(rest, remainder)
   }
+}
+
+// A sweep from one end makes little headway on these, however the runs and the items that have to
+// stay are laid out. Sweeps alone would exceed a test's limit on steps.
+test "long runs that can only go a little at a time, in turns, are reduced quickly" {
+  var rng = random.new(each(0..12)), numbers = List<Int>()
+  (up, down) = (1 + rng.below(3), 1 + rng.below(3))
+  (repeats, zeros) = (4_000 / (up + down), rng.below(4))
+  var runs = [
+    List.filled(repeats * down, up),
+    List.filled(repeats * up, -down),
+    List.filled(zeros, 0),
+  ]
+  rng.shuffle(edit runs)
+  for run in runs { numbers.extend(run) }
+
+  kept = reduce(numbers, rest => 0 <= rest.sum() < up + down and rest.count(n => n == 0) == zeros)
+  expect kept == List.filled(zeros, 0)
 }
