@@ -116,6 +116,6 @@ The proofs stop at what you supply. They can't tell whether `may_know`, your obs
 ## What's only tested
 - The printed report, and which viewer and changes a `NotHidden` names.
 - `Outcome.observation`, and the defaults: `max_changes = 2`, and no facts or observations for the optional members.
-- A check of 2,550 pairs, and the reducing of a script of 100,000 actions, in test/large.stet.
+- A check of 2,550 pairs, and the reducing of a script of 100,000 actions, in test/large.stet. Reducing takes about n × n steps if n actions have to stay, or can only go one at a time, and it can take more if they only go in one order.
 
 tests/model.tests also compares `check` and `compare` with a plain model on random state machines, in case a claim shares a mistake with the code.

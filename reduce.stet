@@ -1,5 +1,7 @@
 // Cuts a list down to the items that matter.
 
+import random
+
 // Removes items for as long as `holds` stays true of the rest, which keep their order. No one item
 // can be removed from the result, though a shorter list may exist.
 pub fn reduce<T: Copy + Owned>(items: [T], holds: pure fn([T]) -> Bool) -> List<T> {
@@ -17,6 +19,12 @@ pub fn reduce<T: Copy + Owned>(items: [T], holds: pure fn([T]) -> Bool) -> List<
     kept = sweep(kept, width, holds)
     proof subsequences_chain(kept, before, items)
     if width == 1 and kept.size == size_before { return kept }
+    if width == 1 {
+      spec swept = kept
+      kept = cut_at_random(kept, holds)
+      proof subsequences_chain(kept, swept, items)
+    }
+
     width = max(width / 2, 1)
   }
 }
@@ -44,6 +52,27 @@ fn sweep<T: Copy + Owned>(items: [T], width: Size, holds: pure fn([T]) -> Bool) 
     proof subsequences_chain(candidate, kept, items)
     if holds(candidate) { kept = candidate }
     end = from
+  }
+
+  kept
+}
+
+// Tries to cut one item from anywhere, as many times as there are items. Where two kinds have to go
+// in turns, as deliveries and sales do, a sweep gets only a few, and this gets about half.
+fn cut_at_random<T: Copy + Owned>(items: [T], holds: pure fn([T]) -> Bool) -> List<T> {
+  claim result.size <= items.size and is_subsequence(result, items)
+  claim if result.size == items.size { identical(result, items) } else { holds(result) }
+
+  // The seed comes from the input, so the same check always gives the same report.
+  var kept = copy items, rng = random.new(items.size)
+  for _ in 0..items.size {
+    invariant if kept.size == items.size { identical(kept, items) } else { holds(kept) }
+
+    at = rng.below(kept.size)
+    candidate = without(kept, at, at + 1)
+    proof cut_is_subsequence(kept, at, at + 1)
+    proof subsequences_chain(candidate, kept, items)
+    if holds(candidate) { kept = candidate }
   }
 
   kept

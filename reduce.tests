@@ -1,5 +1,3 @@
-import random
-
 test "only the items that matter are kept, in their order" {
   numbers = List.filled_by(1000, i => i)
   expect reduce(numbers, rest => rest.has(700) and rest.has(3)) == [3, 700]
