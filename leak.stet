@@ -39,7 +39,7 @@ fn reduce_leak<World: System>(
   // With fewer actions, a change may no longer be needed, and the other way around.
   var kept_changes = copy changes, kept_script = copy script
   loop {
-    // What's kept is always on offer and leaks, which is why the panic below can't happen.
+    // What's kept is always on offer and leaks, so it has a match, and the panic can't happen.
     invariant is_offered_leak(start, kept_changes, viewer, kept_script)
 
     // Things are only ever left out.
@@ -55,10 +55,11 @@ fn reduce_leak<World: System>(
     // Leaving out a change alters what's on offer after it, and `apply` is promised only what is.
     // So the rest are looked up again among the offers.
     fewer = reduce(kept_changes, rest => leaks_through(start, rest, viewer, kept_script))
-    if fewer.size < kept_changes.size {
+    offered = leaking_matches(start, fewer, viewer, kept_script)[0]
+    if offered.size < kept_changes.size {
       proof texts_are_subsequence(fewer, kept_changes)
       proof subsequences_chain(texts_of(fewer), texts_of(kept_changes), texts_of(changes))
-      kept_changes = leaking_matches(start, fewer, viewer, kept_script)[0]
+      kept_changes = offered
       continue
     }
 
