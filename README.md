@@ -92,7 +92,7 @@ A finding also has `counts` of the pairs that were `same`, `leaked`, `discarded`
 A clean report covers only your script, your changes and what you observe. It says nothing of timing, and changed worlds are compared with `start` and not with each other.
 
 ## What's proved
-These are proved for a system of which the prover knows nothing but that its `==` is exact, and for those in demo/ and test/. One of those is made of floats, whose `==` isn't exact. Maps, Sets and an `==` of your own are only tested. The proofs cover the calls that return or fail, and suppose that your own members return, and don't panic or run forever.
+These are proved for a system of which the prover knows nothing but that its `==` is exact, and for the one in test/floats.stet, whose `==` isn't. Maps, Sets and an `==` of your own are only tested. The proofs cover the calls that return or fail, and suppose that your own members return, and don't panic or run forever.
 
 **A leak**
 - Its two worlds start equal in `may_know`, and the second is the first with the reported changes made.

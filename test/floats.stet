@@ -32,5 +32,10 @@ Floats is System {
 fn main() {
   start = Floats { known: 0.0, hidden: 0.0, offers: [0.0, -0.0] }
   report = telltale.check(start, [0.0], [1.0])
-  if report.findings[0].verdict is not :leak(_) { panic("the sign of a hidden zero was missed") }
+  :leak(leak) = report.findings[0].verdict else panic("the sign of a hidden zero was missed")
+  if leak.step != 1 { panic("the leak is at the wrong step") }
+
+  // Citing the promises has them proved for every value of these types.
+  proof telltale.clean_means_compared(start, [0.0], [1.0], 2)
+  proof telltale.leak_ends_its_script(leak)
 }
