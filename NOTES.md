@@ -17,6 +17,9 @@
 - **Does "identical in everything the viewer may know" mean `==`?** We say yes, since code has no
   other test. So a change that only reorders a Map that she may know, or flips a zero's sign, counts
   as hidden, and is a leak if it shows. The alternative is to have `may_know` return text.
+- **Should the package compare the parts of an error that don't print?** We say no, since the
+  developer supplies the observations. But `outcome.observation()` then misses a 403 in place of a 404,
+  and the README only warns of it. The alternative is to have her spell out every failure's text.
 
 ## Rules that must always hold
 1. The two worlds that I'm shown start out the same in everything that the viewer may know.
@@ -33,5 +36,7 @@
 - Every pair is run, even after one has leaked, so the counts are complete.
 - Each viewer gets at most one leak. It's reduced from the first leaking pair with the fewest
   changes, and may end up showing another leak than that pair did. The starting world isn't reduced.
+- When reducing leaves out a change, a later one may be swapped for an offer that prints the same.
+- The same check always gives the same report.
 - A report for no viewers isn't clean.
 - A panic in the developer's code isn't an observation. It stops the check.

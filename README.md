@@ -76,7 +76,9 @@ A *world* is a value that holds all of your system's state, and its type has a l
 | `hidden_changes(viewer)` | Lists the ways to vary what's hidden from her in this world. |
 | `apply(change)` | Makes one of those changes. |
 
-These can't reach the outside world, so each run repeats exactly. If your system uses ports, keep their providers in the world. A world needs `==` too, and you can write your own if a part of it has none, or may be a NaN. tests/ports.tests shows both, and how to vary what another customer is going to send.
+`outcome.observation()` is the reply or the failure as it prints, so it misses whatever that leaves out. **std's `error.Error` prints without its status and its code,** and a 403 then looks like a 404 with the same message. For one of those, observe all that the client is sent, as in `:error("{e.status} {e.client_code()} {e.public_message()}")` (tests/errors.tests).
+
+The members can't reach the outside world, so each run repeats exactly. If your system uses ports, keep their providers in the world. A world needs `==` too, and you can write your own if a part of it has none, or may be a NaN. tests/ports.tests shows both, and how to vary what another customer is going to send.
 
 ## What you get
 `check(start, viewers, script, max_changes = 2)` pairs `start` with each world that up to `max_changes` hidden changes lead to. So n changes make about n × n pairs for each viewer. It fails with `NotHidden` if a change alters what the viewer may know. Otherwise its report has a finding for each viewer, with one of three verdicts:
