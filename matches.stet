@@ -67,8 +67,6 @@ proof fn texts_are_subsequence<Change: Shown>(short: [Change], long: [Change]) {
 
   if short.size == 0 { return }
   (short_rest, long_rest) = (short[..short.size - 1], long[..long.size - 1])
-  prove identical(texts_of(short_rest), texts_of(short)[..short.size - 1])
-  prove identical(texts_of(long_rest), texts_of(long)[..long.size - 1])
   if is_subsequence(short, long_rest) {
     texts_are_subsequence(short, long_rest)
   } else {

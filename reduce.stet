@@ -19,12 +19,7 @@ pub fn reduce<T: Copy + Owned>(items: [T], holds: pure fn([T]) -> Bool) -> List<
     kept = sweep(kept, width, holds)
     proof subsequences_chain(kept, before, items)
     if width == 1 and kept.size == size_before { return kept }
-    if width == 1 {
-      spec swept = kept
-      kept = cut_at_random(kept, holds)
-      proof subsequences_chain(kept, swept, items)
-    }
-
+    if width == 1 { kept = cut_at_random(kept, holds) }
     width = max(width / 2, 1)
   }
 }
@@ -66,6 +61,7 @@ fn cut_at_random<T: Copy + Owned>(items: [T], holds: pure fn([T]) -> Bool) -> Li
   // The seed comes from the input, so the same check always gives the same report.
   var kept = copy items, rng = random.new(items.size)
   for _ in 0..items.size {
+    // A cut is only kept if the rest holds.
     invariant if kept.size == items.size { identical(kept, items) } else { holds(kept) }
 
     at = rng.below(kept.size)

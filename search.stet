@@ -72,6 +72,8 @@ fn search<World: System>(
       spec longer = extensions_of_all(start, shorter[..done], viewer)
 
       invariant is_record_after(found, before, start, longer, viewer, script)
+
+      // What the verdict is later read from stays true to the counts.
       invariant is_sound(found, start, viewer, script)
       invariant keeps_a_leak(found, start, viewer, script)
 

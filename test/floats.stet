@@ -35,7 +35,9 @@ fn main() {
   :leak(leak) = report.findings[0].verdict else panic("the sign of a hidden zero was missed")
   if leak.step != 1 { panic("the leak is at the wrong step") }
 
-  // Citing the promises has them proved for every value of these types.
+  // Citing a promise has it proved for every value of these types.
   proof telltale.clean_means_compared(start, [0.0], [1.0], 2)
+
+  // This one is cited for the same reason, though nothing here needs it.
   proof telltale.leak_ends_its_script(leak)
 }
