@@ -1,22 +1,6 @@
 # Notes
 
 ## Open questions about the spec
-- **Is a pair discarded if it leaks first, and differs in a published fact only later?** We say no.
-  A sealed bid that shows before the auction closes is a leak, though the close would have published
-  it. The pair that's reported ends at the leak, so it differs in no published fact. If the fact and
-  the observations first differ at the same step, the pair is discarded.
-- **Can a hidden change alter the script?** We say no. Both worlds run the same actions, and only
-  their starting data differs. What another customer is going to send can be kept in that data.
-- **What if a "hidden" change alters what the viewer may know?** We take it for the developer's
-  mistake, and the check fails and names the change. If it also alters a fact that's published at the
-  start, the pair is just discarded, since a viewer may know what's published.
-- **What if the world isn't `==` to itself, as when it holds a NaN?** We then can't tell whether a
-  change did anything, so we call the verdict inconclusive where it would have been "no leak". Leaks
-  are still reported. The developer can give the world its own `==`. If the NaN is in what a viewer
-  may know, none of her pairs is run and her verdict is inconclusive, until `may_know` returns its bits.
-- **Does "identical in everything the viewer may know" mean `==`?** We say yes, since code has no
-  other test. So a change that only reorders a Map that she may know, or flips a zero's sign, counts
-  as hidden, and is a leak if it shows. The alternative is to have `may_know` return text.
 - **Should the package compare the parts of an error that don't print?** We say no, since the
   developer supplies the observations. But `outcome.observation()` then misses a 403 in place of a 404,
   and the README only warns of it. The alternative is to have her spell out every failure's text.
@@ -31,6 +15,17 @@
 6. A check that compared nothing never tells me that all is well.
 
 ## Other rules
+- A pair that leaks before a published fact differs is a leak, as a sealed bid is if it shows before
+  the auction closes. If the fact and the observations first differ at one step, it's discarded.
+- "Identical in what the viewer may know" means `==`, and `may_know` needn't return text. So a change
+  that only reorders a Map that she may know, or flips a zero's sign, is hidden, and leaks if it shows.
+- A hidden change can't alter the script. Both worlds run the same actions, and only their starting
+  data differs. What another customer is going to send can be kept in that data.
+- A "hidden" change that alters what the viewer may know fails the check, which names the change. If
+  it also alters a fact that's published at the start, the pair is just discarded.
+- If the world isn't `==` to itself, as when it holds a NaN, the verdict is inconclusive where it would
+  have been "no leak", and leaks are still reported. If the NaN is in what a viewer may know, none of
+  her pairs is run and her verdict is inconclusive.
 - The order of a step's observations counts, and so does the order of published facts.
 - Changes are combined in every order, and one may be made twice if it's still on offer.
 - Every pair is run, even after one has leaked, so the counts are complete.
