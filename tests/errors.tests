@@ -1,42 +1,104 @@
-// std's Error prints without its status, so `observation` alone can't tell a 403 from a 404.
+// A standard error is observed as just what its client is sent.
 
-import error
-import telltale { Observation, Outcome, System }
+import error { Error, Problem }
+import telltale { Observation, Outcome, Report, System }
 
-data Site { has_private_page: Bool = false }
+// The private page fails with the first error, and with the second after the hidden change.
+type Site { first: Error, second: Error, is_changed: Bool = false }
+
+// An Error has no ==.
+Site is Equal {
+  fn equals(self, other: Site) -> Bool { @is_changed == other.is_changed }
+}
 
 Site is System {
-  fn step(edit self, page: Text) -> Text fails error.Error {
+  fn step(edit self, page: Text) -> Text fails Error {
     if page == "home" { return "welcome" }
-    fail error.new(if @has_private_page { 403 } else { 404 }, "you can't open that page")
+    fail if @is_changed { @second } else { @first }
   }
 
   fn observe_step(
     self,
     _viewer: Text,
     _page: Text,
-    outcome: Outcome<Text, error.Error>,
+    outcome: Outcome<Text, Error>,
   ) -> List<Observation> {
-    if outcome is :failed(e) {
-      return [:error("{e.status} {e.client_code()} {e.public_message()}")]
-    }
-
     [outcome.observation()]
   }
 
   fn may_know(self, _viewer: Text) -> Int { 0 }
-  fn hidden_changes(self, _viewer: Text) -> List<Bool> { [true] }
-  fn apply(edit self, has_page: Bool) { @has_private_page = has_page }
+
+  fn hidden_changes(self, _viewer: Text) -> List<Text> {
+    if @is_changed { [] } else { ["a page"] }
+  }
+
+  fn apply(edit self, _change: Text) { @is_changed = true }
 }
 
-test "a failure's observation is just what it prints" {
-  outcome = Outcome<Text, error.Error>.failed(error.new(each(403, 404), "no"))
-  expect outcome.observation() == :error("no")
+fn report_on(first: Error, second: Error) -> Report<Site> {
+  telltale.check(Site { first, second }, ["bo"], ["home", "private"])
 }
 
-test "a status leaks once it's observed as the README says" {
-  report = telltale.check(Site {}, ["bo"], ["home", "private"])
-  :leak(leak) = report.findings[0].verdict else panic("the leak was missed")
-  expect leak.original.observations[1] == [:error("404  you can't open that page")]
-  expect leak.changed.observations[1] == [:error("403  you can't open that page")]
+fn leaks_at_private(first: Error, second: Error) -> Bool {
+  report_on(first, second).findings[0].verdict is :leak(leak)
+    and leak.step == 1
+    and leak.script == ["private"]
+}
+
+fn slow_down(status: u16, wait: Duration) -> Error {
+  error.with_retry_after(error.new(status, "slow down"), wait)
+}
+
+fn bad_form(problems: List<Problem>) -> Error {
+  error.with_problems(error.bad_request("bad form"), problems)
+}
+
+fn held(status: u16, byte: u8) -> Error { error.with_attachment(error.new(status), "Held", [byte]) }
+
+test "a 403 in place of a 404 is a leak, and the report shows both" {
+  (missing, forbidden) = (error.not_found("no such page"), error.forbidden("no such page"))
+  expect leaks_at_private(missing, forbidden)
+
+  text = "{report_on(missing, forbidden)}"
+  expect text.contains(`original: error "404`) and text.contains(`changed:  error "403`)
+}
+
+test "another code is a leak" {
+  expect leaks_at_private(
+    error.conflict("try another", code: "reserved"),
+    error.conflict("try another", code: "taken"),
+  )
+}
+
+test "a wait is a leak only if it alters the Retry-After that's sent" {
+  expect leaks_at_private(slow_down(429, 5s), slow_down(429, 30s))
+  expect report_on(slow_down(429, 5s), slow_down(429, 4.2s)).is_clean()
+  expect report_on(slow_down(404, 5s), slow_down(404, 30s)).is_clean()
+}
+
+test "another problem, or another kind of problem, is a leak" {
+  name = Problem { field: "name" }
+  expect leaks_at_private(bad_form([name]), bad_form([name, Problem { field: "email" }]))
+  expect leaks_at_private(
+    bad_form([Problem { field: "name", kind: :missing }]),
+    bad_form([Problem { field: "name", kind: :invalid }]),
+  )
+}
+
+test "an attachment's bytes are a leak only in a 4xx" {
+  expect leaks_at_private(held(409, 1), held(409, 2))
+  expect report_on(held(500, 1), held(500, 2)).is_clean()
+}
+
+test "what only reaches the log is no leak" {
+  (one, two) = (error.new(500, "shard 1 is down"), error.new(500, "shard 2 is down"))
+  expect report_on(one, two).is_clean()
+  expect leaks_at_private(one, error.with_client_message(two, "try later"))
+
+  missing = error.not_found("no such page")
+  expect report_on(missing, error.with_context(missing, "it is another tenant's")).is_clean()
+}
+
+test "a code isn't taken for the start of a message" {
+  expect leaks_at_private(error.conflict("in use", code: "taken"), error.conflict("taken in use"))
 }
