@@ -1,0 +1,166 @@
+// Two standard errors are observed alike exactly if their clients are sent the same. These tests
+// draw the errors, and know nothing of how an observation is laid out.
+
+import error { Error, Problem, ProblemKind, Sentence }
+import telltale { Observation, Outcome }
+
+// All that the client is sent.
+data Sent {
+  status: u16,
+  code: Text,
+  message: Text,
+  retry_after: Int?,
+  problems: List<Problem>,
+  attachments: List<(Text, List<u8>)>,
+}
+
+fn sent(e: Error) -> Sent {
+  Sent {
+    status: e.status,
+    code: e.client_code(),
+    message: e.public_message(),
+    retry_after: e.retry_after(),
+    problems: e.problems(),
+    attachments: if 400 <= e.status <= 499 { copy e.attachments() } else { [] },
+  }
+}
+
+fn observed(e: Error) -> Observation { Outcome<Text, Error>.failed(e).observation() }
+
+fn text_of(e: Error) -> Text {
+  :error(text) = observed(e) else panic("an error was observed as something else")
+  text
+}
+
+fn is_judged_rightly(a: Error, b: Error) -> Bool {
+  (observed(a) == observed(b)) == (sent(a) == sent(b))
+}
+
+// These are on both sides of each rule that goes by the status.
+const statuses: List<u16> = [400, 403, 404, 429, 499, 500, 502, 503, 507]
+
+type Code = taken | reserved
+
+// One thing that goes into an error.
+type Edit =
+  | reason(Text)
+  | code(Code)
+  | field(Text)
+  | problem(field: Text, kind: ProblemKind, reason: Text)
+  | attachment(name: Text, bytes: List<u8>)
+  | wait(ms: u16)
+  | client_message
+  | no_client_message
+  | partly_done
+
+fn sentence(text: Str) -> Sentence {
+  if text.is_empty() { "" } else { error.any_text("{text}") }
+}
+
+fn error_with(status: u16, edits: [Edit]) -> Error {
+  var reason: Sentence = "", code: Sentence = ""
+  for step in edits {
+    if step is :reason(text) { reason = sentence(text) }
+    if step is :code(word) { code = "{word}" }
+  }
+
+  var e = error.new(status, reason, code)
+  for step in edits {
+    e = match step {
+      :reason(_) | :code(_) => e
+      :field(name) => error.with_field(e, name)
+      :problem(field, kind, why) => {
+        error.with_problems(e, e.problems() + [Problem { field, kind, reason: sentence(why) }])
+      }
+      :attachment(name, bytes) => error.with_attachment(e, name, bytes)
+      :wait(ms) => error.with_retry_after(e, Duration.from_ms(ms))
+      :client_message => error.with_client_message(e, "try later")
+      :no_client_message => error.with_client_message(e, "")
+      :partly_done => e.as_partly_done()
+    }
+  }
+
+  e
+}
+
+test "errors that nearly agree are told apart exactly if they're sent apart" (edits: List<Edit>) {
+  for status in statuses {
+    e = error_with(status, edits)
+    expect text_of(e).starts_with("{e.status}")
+    expect is_judged_rightly(e, error_with(status + 1, edits))
+    expect is_judged_rightly(e, error_with(status, edits.reversed()))
+    for at in 0..edits.size {
+      expect is_judged_rightly(e, error_with(status, edits[..at] + edits[at + 1..]))
+    }
+  }
+}
+
+test "each part of a problem or an attachment counts, even if the rest is empty" {
+  var edits = List<Edit>()
+  for name in ["", "a", "01", "invalid"] {
+    for kind in ProblemKind.all {
+      for reason in ["", "a", "invalid"] { edits.push(:problem(name, kind, reason)) }
+    }
+
+    for bytes in ["", "a", "\u{1}", "\u{0}\u{1}", "\u{1}\u{1}", "\u{11}"] {
+      edits.push(:attachment(name, copy bytes.bytes))
+    }
+
+    // Neither of these is UTF-8.
+    edits.extend([:attachment(name, [0xfe]), :attachment(name, [0xff])])
+  }
+
+  for a in edits {
+    for b in edits {
+      expect is_judged_rightly(error_with(400, [a]), error_with(400, [b]))
+      expect is_judged_rightly(error_with(400, [a, b]), error_with(400, [b, a]))
+    }
+  }
+}
+
+// If a part's text could pass for what's written between two parts, then some piece of the whole
+// observation would forge it, when given as one part of a shorter error.
+test "no characters in one part can pass for other parts" {
+  edits: List<Edit> = [
+    :reason("a"),
+    :problem("b", :missing, "c"),
+    :problem("d", :missing, ""),
+    :attachment("e", [1]),
+    :attachment("f", [1]),
+  ]
+
+  whole = error_with(400, edits)
+  text = text_of(whole)
+  for start in 0..text.size {
+    for end in start..=text.size {
+      piece = text[start..end]
+      forgeries: List<List<Edit>> = [
+        [:reason(piece)],
+        [edits[0], :problem(piece, :missing, ""), edits[3], edits[4]],
+        [edits[0], :problem("b", :missing, piece), edits[3], edits[4]],
+        [edits[0], edits[1], edits[2], :attachment(piece, [1])],
+      ]
+
+      for forgery in forgeries { expect observed(error_with(400, forgery)) != observed(whole) }
+    }
+  }
+}
+
+test "nothing that's for the log alters an observation" (edits: List<Edit>, words: Text) {
+  for status in statuses {
+    e = error_with(status, edits)
+    seen = observed(e)
+    expect observed(error.with_context(e, "{words}")) == seen
+    expect observed(error.with_subject(e, words)) == seen
+    expect observed(error.with_log_tag(e, "tag")) == seen
+    expect observed(error.attach_unlogged_text(e, words, 100)) == seen
+    expect observed(error.join(e, error.other("{words}"))) == seen
+    if e.client_code().is_empty() {
+      expect observed(error.with_code(e, error.code_of(words))) == seen
+    }
+
+    if status >= 500 {
+      expect observed(error_with(status, edits + [:reason(words)])) == seen
+    }
+  }
+}
