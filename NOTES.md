@@ -1,9 +1,9 @@
 # Notes
 
 ## Open questions about the spec
-- **Should the package compare the parts of an error that don't print?** We say no, since the
-  developer supplies the observations. But `outcome.observation()` then misses a 403 in place of a 404,
-  and the README only warns of it. The alternative is to have her spell out every failure's text.
+- **Is what `error.with_sentence` sets part of what a client is sent?** We say no, since the owner's
+  list of an error's parts leaves it out, and a server only sends it if its own `errors` function
+  chooses to. But a page shows it, and a leak there is missed unless the developer observes it herself.
 
 ## Rules that must always hold
 1. The two worlds that I'm shown start out the same in everything that the viewer may know.
@@ -13,6 +13,10 @@
 4. If one of my hidden changes shows in a reply, an error or a count, I'm told.
 5. The reduced pair really leaks, and has no action or change that I could leave out.
 6. A check that compared nothing never tells me that all is well.
+7. If a hidden change alters anything that my client is sent in a standard error, and I observe that
+   outcome, I'm told. README.md lists those parts, and I don't have to spell out each failure's text.
+8. What only reaches my log in a standard error is never called a leak.
+9. A reply, and a failure of any other type, is observed as it prints.
 
 ## Other rules
 - A pair that leaks before a published fact differs is a leak, as a sealed bid is if it shows before
@@ -26,6 +30,7 @@
 - If the world isn't `==` to itself, as when it holds a NaN, the verdict is inconclusive where it would
   have been "no leak", and leaks are still reported. If the NaN is in what a viewer may know, none of
   her pairs is run and her verdict is inconclusive.
+- A 5xx's problems are observed, though its attachments aren't.
 - The order of a step's observations counts, and so does the order of published facts.
 - Changes are combined in every order, and one may be made twice if it's still on offer.
 - Every pair is run, even after one has leaked, so the counts are complete.

@@ -76,9 +76,20 @@ A *world* is a value that holds all of your system's state, and its type has a l
 | `hidden_changes(viewer)` | Lists the ways to vary what's hidden from her in this world. |
 | `apply(change)` | Makes one of those changes. |
 
-`outcome.observation()` is the reply or the failure as it prints, so it misses whatever that leaves out. **std's `error.Error` prints without its status and its code,** and a 403 then looks like a 404 with the same message. For one of those, observe all that the client is sent, as in `:error("{e.status} {e.client_code()} {e.public_message()}")` (tests/errors.tests).
-
 The members can't reach the outside world, so each run repeats exactly. If your system uses ports, keep their providers in the world. A world needs `==` too, and you can write your own if a part of it has none, or may be a NaN. tests/ports.tests shows both, and how to vary what another customer is going to send.
+
+## Observing errors
+If your step fails with std's `error.Error`, `outcome.observation()` is one `:error` that holds just what a client is sent:
+- its status, its client code and its public message;
+- its Retry-After, if one is sent;
+- its problems, in order, each with its field, kind and reason;
+- a 4xx's attachments, in order, each with its name and bytes.
+
+Two errors are observed alike exactly if they agree in all of these. So a 403 in place of a 404 is a leak, and what only reaches your log isn't. The text begins with the status and leaves out what's empty, as in `429, message "slow down", retry after 5s`. If your server also sends what `error.with_sentence` set, add an observation of `e.sentence()`.
+
+A reply, and a failure of any other type, is observed as it prints. For a failure that wraps a standard error, observe all that the client is sent, as in `:error("{e.status} {e.client_code()} {e.public_message()}")`.
+
+If code of yours calls `observation()` and is generic in the failure, it has to ask for `F: telltale.Observable` in place of `F: Shown`. Every type that prints meets that.
 
 ## What you get
 `check(start, viewers, script, max_changes = 2)` pairs `start` with each world that up to `max_changes` hidden changes lead to. So n changes make about n × n pairs for each viewer. It fails with `NotHidden` if a change alters what the viewer may know. Otherwise its report has a finding for each viewer, with one of three verdicts:
@@ -117,7 +128,8 @@ The proofs stop at what you supply. They can't tell whether `may_know`, your obs
 
 ## What's only tested
 - The printed report, and which viewer and changes a `NotHidden` names.
-- `Outcome.observation`, and the defaults: `max_changes = 2`, and no facts or observations for the optional members.
+- `Outcome.observation`. tests/sent.tests tries it on drawn standard errors.
+- The defaults: `max_changes = 2`, and no facts or observations for the optional members.
 - A check of 2,550 pairs, and the reducing of a script of 100,000 actions, in test/large.stet. Reducing takes about n × n steps if n actions have to stay, or can only go one at a time, and it can take more if they only go in one order.
 
 tests/model.tests also compares `check` and `compare` with a plain model on random state machines, in case a claim shares a mistake with the code.

@@ -9,12 +9,12 @@ pub type Observation = reply(Text) | error(Text) | count(name: Text, value: Int)
 // How a step ended. A failure is compared like a reply, and the script goes on after it.
 pub type Outcome<Reply, Failure> = replied(Reply) | failed(Failure)
 
-// What a viewer observes if she's sent the whole reply or failure, as it prints. That misses
-// what doesn't print, such as the status and the code of std's error.Error.
-pub fn Outcome.observation<Reply: Shown, Failure: Shown>(self) -> Observation {
+// What a viewer observes if she's sent the whole reply or failure. A failure whose type is std's
+// error.Error is observed as its client is sent it, and anything else as it prints.
+pub fn Outcome.observation<Reply: Shown, Failure: Observable>(self) -> Observation {
   match self {
     :replied(reply) => :reply("{reply}")
-    :failed(failure) => :error("{failure}")
+    :failed(failure) => Observable.observed(failure)
   }
 }
 

@@ -3,5 +3,5 @@
 
 pub module
 
-part system, run, compare, search, search_proof, leak, matches, report, describe
+part system, errors, run, compare, search, search_proof, leak, matches, report, describe
 part terms, pair_terms, promises

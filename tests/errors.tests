@@ -1,7 +1,7 @@
 // A standard error is observed as just what its client is sent.
 
 import error { Error, Problem }
-import telltale { Observation, Outcome, Report, System }
+import telltale { Observable, Observation, Outcome, Report, System }
 
 // The private page fails with the first error, and with the second after the hidden change.
 type Site { first: Error, second: Error, is_changed: Bool = false }
@@ -101,4 +101,36 @@ test "what only reaches the log is no leak" {
 
 test "a code isn't taken for the start of a message" {
   expect leaks_at_private(error.conflict("in use", code: "taken"), error.conflict("taken in use"))
+}
+
+fn observed<Failure: Observable>(take failure: Failure) -> Observation {
+  Outcome<Text, Failure>.failed(failure).observation()
+}
+
+test "an error reads as its status, and then the parts that it has" {
+  expect observed(error.not_found("no such page")) == :error(`404, message "no such page"`)
+
+  busy = error.with_retry_after(error.new(429, "slow down", code: "busy"), 4.2s)
+  problems = [Problem { field: "name", kind: :missing, reason: "is needed" }, Problem { field: "" }]
+  full = error.with_attachment(error.with_problems(busy, copy problems[..]), "Held", [1, 255])
+  expect observed(error.with_attachment(full, "Bare", [])) == :error(
+    `429, code "busy", message "slow down", retry after 5s, `
+      + `problem "name" missing "is needed", problem invalid, `
+      + `attachment "Held" 0x01ff, attachment "Bare"`
+  )
+}
+
+data Busy { jobs: Int }
+type Declined { card: Text }
+
+Declined is Shown {
+  fn text(self) -> LogLine { "{@card} was declined" }
+}
+
+test "a reply, and a failure of any other type, is observed as it prints" {
+  missing = error.not_found("no such page")
+  expect Outcome<Error, Busy>.replied(missing).observation() == :reply("no such page")
+  expect observed(Busy { jobs: 2 }) == :error("Busy \{ jobs: 2 }")
+  expect observed(Declined { card: "my card" }) == :error(`"my card" was declined`)
+  expect observed(Box.of(missing)) == :error("no such page")
 }

@@ -1,0 +1,46 @@
+// How a failure is observed.
+
+part of telltale
+
+import codec
+import error
+import json
+
+// Every failure that can be printed meets this, with no line of its own. Code that's generic in a
+// failure asks for it in place of Shown, which alone can't tell a standard error from the rest.
+pub trait Observable: Shown { internal observed(self) -> Observation uses nothing }
+
+error.Error is Observable {
+  fn observed(self) -> Observation { error_observation(self) }
+}
+
+every other type is Observable {
+  fn observed(self) -> Observation { :error("{self}") }
+}
+
+// Just what a client is sent of a standard error, as in `409, code "taken", message "in use"`.
+fn error_observation(failure: error.Error) -> Observation {
+  var parts: List<Text> = ["{failure.status}"]
+  (code, message) = (failure.client_code(), failure.public_message())
+  if not code.is_empty() { parts.push("code{quoted(code)}") }
+  if not message.is_empty() { parts.push("message{quoted(message)}") }
+  if failure.retry_after() is some(seconds) { parts.push("retry after {seconds}s") }
+  for problem in failure.problems() {
+    parts.push("problem{quoted(problem.field)} {problem.kind}{quoted("{problem.reason}")}")
+  }
+
+  // A 5xx's attachments aren't sent.
+  if failure.status < 500 {
+    for (name, bytes) in failure.attachments() {
+      value = if bytes.is_empty() { "" } else { " 0x{codec.hex(bytes)}" }
+      parts.push("attachment{quoted(name)}{value}")
+    }
+  }
+
+  :error(parts.join(", "))
+}
+
+// A space and the text, or nothing if it's empty. The quotes keep it from passing for other parts.
+fn quoted(text: Str) -> Text {
+  if text.is_empty() { "" } else { " {json.quote(text)}" }
+}
