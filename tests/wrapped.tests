@@ -1,0 +1,68 @@
+// A standard error inside another failure, observed as the README says.
+
+import error { Error, Problem }
+import telltale { Observation, Outcome, System }
+
+type Refusal = closed | http(Error)
+
+// The private page fails with the first error, and with the second after the hidden change.
+type Site { first: Error, second: Error, is_changed: Bool = false }
+
+// An Error has no ==.
+Site is Equal {
+  fn equals(self, other: Site) -> Bool { @is_changed == other.is_changed }
+}
+
+Site is System {
+  fn step(edit self, page: Text) -> Text fails Refusal {
+    if page == "home" { return "welcome" }
+    if page == "shop" { fail :closed }
+    fail :http(if @is_changed { @second } else { @first })
+  }
+
+  fn observe_step(
+    self,
+    _viewer: Text,
+    _page: Text,
+    outcome: Outcome<Text, Refusal>,
+  ) -> List<Observation> {
+    match outcome {
+      :failed(:http(e)) => [:error("{e.status} {e.client_code()} {e.public_message()}")]
+      else => [outcome.observation()]
+    }
+  }
+
+  fn may_know(self, _viewer: Text) -> Int { 0 }
+
+  fn hidden_changes(self, _viewer: Text) -> List<Text> {
+    if @is_changed { [] } else { ["a page"] }
+  }
+
+  fn apply(edit self, _change: Text) { @is_changed = true }
+}
+
+fn unwrapped(e: Error) -> Observation { Outcome<Text, Error>.failed(e).observation() }
+
+test "a wrapped error leaks with the same observations as a bare one" {
+  (busy, form, held) =
+    (error.new(429, "slow down"), error.bad_request("bad form"), error.conflict())
+  (name, email) = (Problem { field: "name" }, Problem { field: "email" })
+  pairs = [
+    (error.with_retry_after(busy, 5s), error.with_retry_after(busy, 30s)),
+    (error.with_problems(form, [name]), error.with_problems(form, [name, email])),
+    (error.with_attachment(held, "Held", [1]), error.with_attachment(held, "Held", [2])),
+    (error.not_found("no such page"), error.forbidden("no such page")),
+  ]
+
+  (first, second) = pairs[each(0..4)]
+  report = telltale.check(Site { first, second }, ["bo"], ["home", "private"])
+  :leak(leak) = report.findings[0].verdict else panic("the leak was missed")
+  expect leak.step == 1 and leak.script == ["private"]
+  expect leak.original.observations[1] == [unwrapped(first)]
+  expect leak.changed.observations[1] == [unwrapped(second)]
+}
+
+test "the failure's other case is observed as it prints" {
+  site = Site { first: error.not_found(), second: error.forbidden() }
+  expect telltale.run(site, "bo", ["shop"]).observations[1] == [:error("closed")]
+}
