@@ -87,7 +87,16 @@ If your step fails with std's `error.Error`, `outcome.observation()` is one `:er
 
 Two errors are observed alike exactly if they agree in all of these. So a 403 in place of a 404 is a leak, and what only reaches your log isn't. The text begins with the status and leaves out what's empty, as in `429, message "slow down", retry after 5s`. If your server also sends what `error.with_sentence` set, add an observation of `e.sentence()`.
 
-A reply, and a failure of any other type, is observed as it prints. For a failure that wraps a standard error, observe all that the client is sent, as in `:error("{e.status} {e.client_code()} {e.public_message()}")`.
+A reply, and a failure of any other type, is observed as it prints. **That includes a failure that only wraps a standard error, or that may be one of several types.** There a 403 prints like a 404, and a 500 prints the words that are for your log. So take the error out, and give it to `telltale.error_observation`, which makes the same observation as above:
+
+```stet
+// The step fails with `type Refusal = closed | http(error.Error)`.
+match outcome {
+  :failed(:http(e)) => [telltale.error_observation(e)]
+  else => [outcome.observation()]
+}
+```
+If it `fails error.Error | Busy`, the pattern is `:failed(error.Error(e))`. A distinct or refined type over `error.Error` needs this call too.
 
 If code of yours calls `observation()` and is generic in the failure, it has to ask for `F: telltale.Observable` in place of `F: Shown`. Every type that prints meets that.
 
@@ -128,7 +137,7 @@ The proofs stop at what you supply. They can't tell whether `may_know`, your obs
 
 ## What's only tested
 - The printed report, and which viewer and changes a `NotHidden` names.
-- `Outcome.observation`. tests/sent.tests tries it on drawn standard errors.
+- `Outcome.observation` and `error_observation`. tests/sent.tests tries them on drawn standard errors.
 - The defaults: `max_changes = 2`, and no facts or observations for the optional members.
 - A check of 2,550 pairs, and the reducing of a script of 100,000 actions, in test/large.stet. Reducing takes about n × n steps if n actions have to stay, or can only go one at a time, and it can take more if they only go in one order.
 

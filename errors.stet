@@ -19,7 +19,8 @@ every other type is Observable {
 }
 
 // Just what a client is sent of a standard error, as in `409, code "taken", message "in use"`.
-fn error_observation(failure: error.Error) -> Observation {
+// Outcome.observation calls this for you, unless the error is wrapped or is one of several types.
+pub fn error_observation(failure: error.Error) -> Observation {
   var parts: List<Text> = ["{failure.status}"]
   (code, message) = (failure.client_code(), failure.public_message())
   if not code.is_empty() { parts.push("code{quoted(code)}") }

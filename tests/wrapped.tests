@@ -27,7 +27,7 @@ Site is System {
     outcome: Outcome<Text, Refusal>,
   ) -> List<Observation> {
     match outcome {
-      :failed(:http(e)) => [:error("{e.status} {e.client_code()} {e.public_message()}")]
+      :failed(:http(e)) => [telltale.error_observation(e)]
       else => [outcome.observation()]
     }
   }
@@ -65,4 +65,39 @@ test "a wrapped error leaks with the same observations as a bare one" {
 test "the failure's other case is observed as it prints" {
   site = Site { first: error.not_found(), second: error.forbidden() }
   expect telltale.run(site, "bo", ["shop"]).observations[1] == [:error("closed")]
+}
+
+data Busy {}
+
+// Its step may fail with either of two types.
+data Queue {}
+
+Queue is System {
+  fn step(edit self, page: Text) -> Text fails Error | Busy {
+    if page == "private" { fail error.forbidden("no such page") }
+    fail Busy {}
+  }
+
+  // The viewer only says whether to take the error out.
+  fn observe_step(
+    self,
+    unwraps: Bool,
+    _page: Text,
+    outcome: Outcome<Text, Self.Failure>,
+  ) -> List<Observation> {
+    match outcome {
+      :failed(error.Error(e)) if unwraps => [telltale.error_observation(e)]
+      else => [outcome.observation()]
+    }
+  }
+
+  fn may_know(self, _viewer: Bool) -> Int { 0 }
+  fn hidden_changes(self, _viewer: Bool) -> List<Int> { [] }
+  fn apply(edit self, _change: Int) {}
+}
+
+test "one of several types is observed as it prints, unless the error is taken out" {
+  expect telltale.run(Queue {}, false, ["private"]).observations[1] == [:error("no such page")]
+  expect telltale.run(Queue {}, true, ["private", "home"]).observations
+    == [[], [unwrapped(error.forbidden("no such page"))], [:error("{Busy {}}")]]
 }
