@@ -1,9 +1,10 @@
 # Notes
 
 ## Open questions about the spec
-- **Is what `error.with_sentence` sets part of what a client is sent?** We say no, since the owner's
-  list of an error's parts leaves it out, and a server only sends it if its own `errors` function
-  chooses to. But a page shows it, and a leak there is missed unless the developer observes it herself.
+- **What becomes of a pair if what the viewer may know only holds a NaN by a varied step?** No change
+  is to be blamed, but nor can the variation be shown to be hidden, as rule 10 asks of a leak. So the
+  pair stops there and is in none of the counts. Her other pairs still run and their leaks are
+  reported. Without one, her verdict is inconclusive and says why, which is all that rule 11 gets.
 
 ## Rules that must always hold
 1. The two worlds that I'm shown start out the same in everything that the viewer may know.
@@ -11,32 +12,42 @@
    and counted apart from the others.
 3. A leak names the first step at which the viewer sees a difference.
 4. If one of my hidden changes shows in a reply, an error or a count, I'm told.
-5. The reduced pair really leaks, and has no action or change that I could leave out.
+5. The reduced pair really leaks, and has no step, data change or variation that I could drop.
 6. A check that compared nothing never tells me that all is well.
 7. If a hidden change alters anything that my client is sent in a standard error, and I observe that
    outcome, I'm told. README.md lists those parts, and I don't have to spell out each failure's text.
 8. What only reaches my log in a standard error is never called a leak.
 9. A reply, and a failure of any other type, is observed as it prints.
+10. The two runs of a leak differ only by changes that I offered for that viewer, and each is hidden
+    from her, even after reducing.
+11. If a variation shows in what she observes before any published fact differs, I'm told.
+12. A system that lists no variations needs no code for them. They don't slow its check, or show in
+    its report.
 
 ## Other rules
 - A pair that leaks before a published fact differs is a leak, as a sealed bid is if it shows before
   the auction closes. If the fact and the observations first differ at one step, it's discarded.
 - "Identical in what the viewer may know" means `==`, and `may_know` needn't return text. So a change
   that only reorders a Map that she may know, or flips a zero's sign, is hidden, and leaks if it shows.
-- A hidden change can't alter the script. Both worlds run the same actions, and only their starting
-  data differs. What another customer is going to send can be kept in that data.
+- A hidden change is a data change, or a variation at one step. The original world always runs the
+  script as written.
 - A "hidden" change that alters what the viewer may know fails the check, which names the change. If
   it also alters a fact that's published at the start, the pair is just discarded.
+- At a varied step, a published fact that differs comes first, then a variation that isn't hidden,
+  and then a leak. One that only stops being hidden in a shorter pair doesn't fail the check, and
+  reducing keeps what hides it.
+- A change that turns what the viewer may know into a NaN isn't hidden.
+- A replacement that prints as my action does is still run, and may leak.
 - If the world isn't `==` to itself, as when it holds a NaN, the verdict is inconclusive where it would
-  have been "no leak", and leaks are still reported. If the NaN is in what a viewer may know, none of
-  her pairs is run and her verdict is inconclusive.
-- A 5xx's problems are observed, though its attachments aren't.
+  have been "no leak", and leaks are still reported. If the NaN is in what a viewer may know at the
+  start, none of her pairs is run and her verdict is inconclusive.
+- A 5xx's problems and its sentence for the caller are observed, though its attachments aren't.
 - The order of a step's observations counts, and so does the order of published facts.
-- Changes are combined in every order, and one may be made twice if it's still on offer.
+- Data changes are combined in every order, and one may be made twice if it's still on offer.
 - Every pair is run, even after one has leaked, so the counts are complete.
 - Each viewer gets at most one leak. It's reduced from the first leaking pair with the fewest
   changes, and may end up showing another leak than that pair did. The starting world isn't reduced.
-- When reducing leaves out a change, a later one may be swapped for an offer that prints the same.
+- When reducing leaves out a data change, a later one may be swapped for an offer that prints the same.
 - The same check always gives the same report.
 - A report for no viewers isn't clean.
 - A panic in the developer's code isn't an observation. It stops the check.
