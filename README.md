@@ -83,9 +83,10 @@ If your step fails with std's `error.Error`, `outcome.observation()` is one `:er
 - its status, its client code and its public message;
 - its Retry-After, if one is sent;
 - its problems, in order, each with its field, kind and reason;
+- the sentence that `error.with_sentence` set, with its values in order, whatever the status;
 - a 4xx's attachments, in order, each with its name and bytes.
 
-Two errors are observed alike exactly if they agree in all of these. So a 403 in place of a 404 is a leak, and what only reaches your log isn't. The text begins with the status and leaves out what's empty, as in `429, message "slow down", retry after 5s`. If your server also sends what `error.with_sentence` set, add an observation of `e.sentence()`.
+Two errors are observed alike exactly if they agree in all of these. So a 403 in place of a 404 is a leak, and what only reaches your log isn't. The text begins with the status and leaves out what's empty, as in `429, message "slow down", retry after 5s`.
 
 A reply, and a failure of any other type, is observed as it prints. **That includes a failure that only wraps a standard error, or that may be one of several types.** There a 403 prints like a 404, and a 500 prints the words that are for your log. So take the error out, and give it to `telltale.error_observation`, which makes the same observation as above:
 

@@ -30,6 +30,11 @@ pub fn error_observation(failure: error.Error) -> Observation {
     parts.push("problem{quoted(problem.field)} {problem.kind}{quoted("{problem.reason}")}")
   }
 
+  if failure.sentence() is some((sentence, values)) {
+    parts.push("sentence{quoted(sentence)}")
+    for (name, value) in values { parts.push("value {json.quote(name)} = {json.quote(value)}") }
+  }
+
   // A 5xx's attachments aren't sent.
   if failure.status < 500 {
     for (name, bytes) in failure.attachments() {

@@ -90,6 +90,18 @@ test "an attachment's bytes are a leak only in a 4xx" {
   expect report_on(held(500, 1), held(500, 2)).is_clean()
 }
 
+fn no_seats(status: u16, count: Int) -> Error {
+  values: List<(Text, Text)> = [("count", "{count}")]
+  error.with_sentence(error.new(status, "no seats"), `Only {count} are left.`, values)
+}
+
+test "a value in the caller's sentence is a leak whatever the status, and a log context isn't" {
+  status: u16 = each(409, 429, 500)
+  two_left = no_seats(status, 2)
+  expect leaks_at_private(two_left, no_seats(status, 3))
+  expect report_on(two_left, error.with_context(two_left, "another tenant holds one")).is_clean()
+}
+
 test "what only reaches the log is no leak" {
   (one, two) = (error.new(500, "shard 1 is down"), error.new(500, "shard 2 is down"))
   expect report_on(one, two).is_clean()
@@ -109,6 +121,8 @@ fn observed<Failure: Observable>(take failure: Failure) -> Observation {
 
 test "an error reads as its status, and then the parts that it has" {
   expect observed(error.not_found("no such page")) == :error(`404, message "no such page"`)
+  expect observed(no_seats(409, 2))
+    == :error(`409, message "no seats", sentence "Only {count} are left.", value "count" = "2"`)
 
   busy = error.with_retry_after(error.new(429, "slow down", code: "busy"), 4.2s)
   problems = [Problem { field: "name", kind: :missing, reason: "is needed" }, Problem { field: "" }]

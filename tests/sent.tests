@@ -11,6 +11,7 @@ data Sent {
   message: Text,
   retry_after: Int?,
   problems: List<Problem>,
+  sentence: (Text, List<(Text, Text)>)?,
   attachments: List<(Text, List<u8>)>,
 }
 
@@ -21,6 +22,7 @@ fn sent(e: Error) -> Sent {
     message: e.public_message(),
     retry_after: e.retry_after(),
     problems: e.problems(),
+    sentence: e.sentence(),
     attachments: if 400 <= e.status <= 499 { copy e.attachments() } else { [] },
   }
 }
@@ -48,6 +50,8 @@ type Edit =
   | field(Text)
   | problem(field: Text, kind: ProblemKind, reason: Text)
   | attachment(name: Text, bytes: List<u8>)
+  | sentence(values: List<(Text, Text)>)
+  | empty_sentence(values: List<(Text, Text)>)
   | wait(ms: u16)
   | client_message
   | no_client_message
@@ -73,6 +77,8 @@ fn error_with(status: u16, edits: [Edit]) -> Error {
         error.with_problems(e, e.problems() + [Problem { field, kind, reason: sentence(why) }])
       }
       :attachment(name, bytes) => error.with_attachment(e, name, bytes)
+      :sentence(values) => error.with_sentence(e, `Only {count} are left.`, values)
+      :empty_sentence(values) => error.with_sentence(e, "", values)
       :wait(ms) => error.with_retry_after(e, Duration.from_ms(ms))
       :client_message => error.with_client_message(e, "try later")
       :no_client_message => error.with_client_message(e, "")
@@ -115,6 +121,26 @@ test "each part of a problem or an attachment counts, even if the rest is empty"
       expect is_judged_rightly(error_with(400, [a]), error_with(400, [b]))
       expect is_judged_rightly(error_with(400, [a, b]), error_with(400, [b, a]))
     }
+  }
+}
+
+test "a sentence counts, and so does each value's name, text and place, even if the rest is empty" {
+  values: List<(Text, Text)> = [("", ""), ("a", ""), ("", "a"), ("a", `", value "" = "a`)]
+  var lists: List<List<(Text, Text)>> = [[]]
+  for first in values {
+    lists.push([first])
+    for second in values { lists.push([first, second]) }
+  }
+
+  status: u16 = each(409, 500)
+  var errors: List<Error> = [error_with(status, [])]
+  for list in lists {
+    errors.push(error_with(status, [:sentence(list)]))
+    errors.push(error_with(status, [:empty_sentence(list)]))
+  }
+
+  for a in errors {
+    for b in errors { expect is_judged_rightly(a, b) }
   }
 }
 
