@@ -6,9 +6,10 @@ part of telltale
 // - same: the viewer made this many observations, and none of them differed.
 // - leaked: her observations first differed at this step.
 // - discarded: a published fact first differed at this step, and nothing had leaked before it.
-// - not_hidden: the worlds differ in what she may know, so they weren't run.
-// - known_not_comparable: what she may know of the original isn't == to itself, as a NaN isn't. So
-//   there's no telling whether they differ in it, and they weren't run.
+// - not_hidden: the worlds start out different in what she may know, so they weren't run. Or a
+//   variation left the changed world different in that from what its action would have.
+// - known_not_comparable: there's no telling, since what she may know without that change isn't ==
+//   to itself, as a NaN isn't.
 pub type Comparison =
   | same(observations: Size)
   | leaked(step: Size)
@@ -17,72 +18,104 @@ pub type Comparison =
   | known_not_comparable
 
 // Runs a script on copies of two worlds, and stops at the first step where they differ to the
-// viewer.
+// viewer. The changed world runs the variations, which have to be at different steps of the script.
 pub fn compare<World: System>(
   original: World,
   changed: World,
   viewer: World.Viewer,
   script: [World.Action],
+  variations: [VariedStep<World.Action>] = [],
 ) -> Comparison {
-  claim (result is :not_hidden | :known_not_comparable)
-    == (original.published(viewer) == changed.published(viewer)
-      and original.may_know(viewer) != changed.may_know(viewer))
+  require fit_script(variations, script.size)
 
-  // Worlds are only said to differ in what she may know if they really do.
-  claim if result is :not_hidden {
-    not identical(original.may_know(viewer), changed.may_know(viewer))
+  claim if original.published(viewer) == changed.published(viewer)
+      and original.may_know(viewer) != changed.may_know(viewer) {
+    result is :not_hidden | :known_not_comparable
   }
 
-  claim if result is :known_not_comparable { not is_known_comparable(original, viewer) }
+  // A pair is only refused if nothing has ended it sooner, and no change is blamed for a NaN.
+  claim if result is :not_hidden | :known_not_comparable {
+    any step in 0..=script.size {
+      is_refused_at(result, original, changed, viewer, script, variations, step)
+    }
+  }
 
   claim if result is :same(_) {
-    agrees_before(original, changed, viewer, script, script.size + 1)
+    agrees_before(original, changed, viewer, script, variations, script.size + 1)
   }
 
   claim if result is :same(seen) {
     seen == count_seen(original, viewer, script, script.size + 1)
   }
 
-  claim if result is :leaked(step) { first_leaks_at(original, changed, viewer, script, step) }
+  claim if result is :leaked(step) {
+    first_leaks_at(original, changed, viewer, script, variations, step)
+  }
+
   claim if result is :discarded(step) {
     step <= script.size
-      and agrees_before(original, changed, viewer, script, step)
-      and not publishes_same_at(original, changed, viewer, script, step)
+      and agrees_before(original, changed, viewer, script, variations, step)
+      and not publishes_same_at(original, changed, viewer, script, variations, step)
   }
 
-  // No leak is missed, and two copies of one world are never said to leak.
+  // No leak is missed, and two copies of one world that run the same script are never said to leak.
   claim every step in 0..=script.size {
-    if first_leaks_at(original, changed, viewer, script, step) { result is :leaked(_) }
+    if first_leaks_at(original, changed, viewer, script, variations, step) { result is :leaked(_) }
   }
 
-  claim if identical(original, changed) { result is not :leaked(_) }
+  claim if identical(original, changed) and variations.size == 0 { result is not :leaked(_) }
 
   // This comes before may_know, which can include the published facts.
   if original.published(viewer) != changed.published(viewer) { return :discarded(0) }
-
-  known = original.may_know(viewer)
-  if known != changed.may_know(viewer) {
-    return if known == known { :not_hidden } else { :known_not_comparable }
-  }
+  if refusal_of(original, changed, viewer) is some(refusal) { return refusal }
 
   at_start = original.observe_world(viewer)
   if at_start != changed.observe_world(viewer) { return :leaked(0) }
 
   var left = copy original, right = copy changed, observations = at_start.size
   for done, action in script {
-    invariant identical(left, world_at(original, script, done))
-    invariant identical(right, world_at(changed, script, done))
-    invariant agrees_before(original, changed, viewer, script, done + 1)
+    invariant identical(left, world_at(original, script, [], done))
+    invariant identical(right, world_at(changed, script, variations, done))
+    invariant agrees_before(original, changed, viewer, script, variations, done + 1)
     invariant observations == count_seen(original, viewer, script, done + 1)
 
     seen_left = advance(edit left, viewer, action)
-    seen_right = advance(edit right, viewer, action)
+    (seen_right, refusal) = match variation_at(variations, done + 1) {
+      some(variation) => try_variation(edit right, viewer, action, variation)
+      none => (advance(edit right, viewer, action), none)
+    }
 
     // The step that publishes a fact may also show it, and that's no leak.
     if left.published(viewer) != right.published(viewer) { return :discarded(done + 1) }
+    if refusal is some(reason) { return reason }
     if seen_left != seen_right { return :leaked(done + 1) }
     observations += seen_left.size
   }
 
   :same(observations)
+}
+
+// Runs a variation in place of an action. Returns what the viewer observes, and the refusal if it
+// can't be shown to be hidden from her.
+fn try_variation<World: System>(
+  edit world: World,
+  viewer: World.Viewer,
+  action: World.Action,
+  variation: Variation<World.Action>,
+) -> (List<Observation>, Comparison?) {
+  var unvaried = copy world
+  _ = attempt(edit unvaried, action)
+  seen = advance_varied(edit world, viewer, variation)
+  (seen, refusal_of(unvaried, world, viewer))
+}
+
+// How a pair ends if a world without a change and one with it aren't equal in what she may know.
+fn refusal_of<World: System>(
+  unchanged: World,
+  changed: World,
+  viewer: World.Viewer,
+) -> Comparison? {
+  known = unchanged.may_know(viewer)
+  if known == changed.may_know(viewer) { return none }
+  if known == known { :not_hidden } else { :known_not_comparable }
 }

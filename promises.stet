@@ -31,10 +31,10 @@ spec fn was_compared<World: System>(
 ) -> Bool {
   opaque
 
-  (any step in 0..=script.size { seen_at(start, viewer, script, step).size > 0 })
+  (any step in 0..=script.size { seen_at(start, viewer, script, [], step).size > 0 })
     and any changes in sequences_up_to(start, viewer, max_changes) {
       not identical(varied(start, changes), start)
-        and agrees_before(start, varied(start, changes), viewer, script, script.size + 1)
+        and agrees_before(start, varied(start, changes), viewer, script, [], script.size + 1)
     }
 }
 
@@ -50,13 +50,13 @@ proof fn no_leak_means_compared<World: System>(
 
   sequences = sequences_up_to(start, viewer, max_changes)
   endings = endings_of(start, sequences, viewer, script)
-  prove any step in 0..=script.size { seen_at(start, viewer, script, step).size > 0 }
+  prove any step in 0..=script.size { seen_at(start, viewer, script, [], step).size > 0 }
   prove any ending in endings { ending == :same }
   if endings.find_where(ending => ending == :same) is some(at) {
     changed = varied(start, sequences[at])
     prove ending_of(start, changed, viewer, script) == :same
     prove not identical(changed, start)
-    prove agrees_before(start, changed, viewer, script, script.size + 1)
+    prove agrees_before(start, changed, viewer, script, [], script.size + 1)
   }
 }
 
@@ -83,7 +83,7 @@ pub proof fn leak_ends_its_script<World: System>(leak: Leak<World>) {
     prove identical(without(script, script.size - 1, script.size), shorter)
     earlier_steps_stay(original, viewer, script, leak.step)
     earlier_steps_stay(changed, viewer, script, leak.step)
-    prove first_leaks_at(original, changed, viewer, shorter, leak.step)
+    prove first_leaks_at(original, changed, viewer, shorter, [], leak.step)
   }
 }
 
@@ -100,8 +100,9 @@ proof fn earlier_steps_stay<World: System>(
   decreases step
 
   claim every earlier in 0..=step {
-    identical(world_at(start, shorter, earlier), world_at(start, script, earlier))
-      and seen_at(start, viewer, shorter, earlier) == seen_at(start, viewer, script, earlier)
+    identical(world_at(start, shorter, [], earlier), world_at(start, script, [], earlier))
+      and seen_at(start, viewer, shorter, [], earlier)
+        == seen_at(start, viewer, script, [], earlier)
   }
 
   if step > 0 { earlier_steps_stay(start, viewer, script, step - 1) }

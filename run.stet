@@ -10,20 +10,29 @@ pub data Run<World: System> {
   observations: List<List<Observation>>,
 }
 
-// Runs a script on a copy of `start`, and records what the viewer observes.
+// Runs a script on a copy of `start`, and records what the viewer observes. Any variations have to
+// be at different steps of the script.
 pub fn run<World: System>(
   start: World,
   viewer: World.Viewer,
   script: [World.Action],
+  variations: [VariedStep<World.Action>] = [],
 ) -> Run<World> {
-  claim identical(result.start, start) and is_record_of(result, viewer, script)
+  require fit_script(variations, script.size)
+  claim identical(result.start, start) and is_record_of(result, viewer, script, variations)
 
   var world = copy start, observations: List<List<Observation>> = [start.observe_world(viewer)]
   for done, action in script {
-    invariant identical(world, world_at(start, script, done)) and observations.size == done + 1
-    invariant every step, seen in observations { seen == seen_at(start, viewer, script, step) }
+    invariant identical(world, world_at(start, script, variations, done))
+    invariant observations.size == done + 1
+    invariant every step, seen in observations {
+      seen == seen_at(start, viewer, script, variations, step)
+    }
 
-    observations.push(advance(edit world, viewer, action))
+    observations.push(match variation_at(variations, done + 1) {
+      some(variation) => advance_varied(edit world, viewer, variation)
+      none => advance(edit world, viewer, action)
+    })
   }
 
   Run { start, observations }
@@ -37,6 +46,17 @@ fn advance<World: System>(
 ) -> List<Observation> {
   outcome = attempt(edit world, action)
   world.observe_step(viewer, action, outcome) + world.observe_world(viewer)
+}
+
+fn advance_varied<World: System>(
+  edit world: World,
+  viewer: World.Viewer,
+  variation: Variation<World.Action>,
+) -> List<Observation> {
+  match variation {
+    :left_out => world.observe_world(viewer)
+    :replaced(action) => advance(edit world, viewer, action)
+  }
 }
 
 fn attempt<World: System>(

@@ -3,5 +3,5 @@
 
 pub module
 
-part system, errors, run, compare, search, search_proof, leak, matches, report, describe
-part terms, pair_terms, promises
+part system, errors, variations, run, compare, search, leak, matches, report, describe
+part search_proof, terms, pair_terms, promises

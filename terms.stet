@@ -4,10 +4,37 @@
 
 part of telltale
 
-// The world once this many of the script's actions have been taken.
-spec fn world_at<World: System>(start: World, script: [World.Action], step: Int) -> World {
+// The first variation that's listed for this step.
+spec fn listed_at<Action>(variations: [VariedStep<Action>], step: Int) -> Variation<Action>? {
+  at = variations.find_where(varied => varied.step == step) else return none
+  variations[at].variation
+}
+
+// The action that a run takes at a step, if it takes one.
+spec fn action_at<Action>(
+  script: [Action],
+  variations: [VariedStep<Action>],
+  step: Int,
+) -> Action? {
+  if step <= 0 or step > script.size { return none }
+  match listed_at(variations, step) {
+    none => script[step - 1]
+    some(:replaced(action)) => action
+    some(:left_out) => none
+  }
+}
+
+// The world once this many of the script's steps have been taken.
+spec fn world_at<World: System>(
+  start: World,
+  script: [World.Action],
+  variations: [VariedStep<World.Action>],
+  step: Int,
+) -> World {
   if step <= 0 or step > script.size { return start }
-  world_after(world_at(start, script, step - 1), script[step - 1])
+  before = world_at(start, script, variations, step - 1)
+  action = action_at(script, variations, step) else return before
+  world_after(before, action)
 }
 
 // What the viewer observes at a step.
@@ -15,10 +42,13 @@ spec fn seen_at<World: System>(
   start: World,
   viewer: World.Viewer,
   script: [World.Action],
+  variations: [VariedStep<World.Action>],
   step: Int,
 ) -> List<Observation> {
   if step <= 0 or step > script.size { return start.observe_world(viewer) }
-  seen_after(world_at(start, script, step - 1), viewer, script[step - 1])
+  before = world_at(start, script, variations, step - 1)
+  action = action_at(script, variations, step) else return before.observe_world(viewer)
+  seen_after(before, viewer, action)
 }
 
 // How many observations the viewer makes before this step.
@@ -28,7 +58,7 @@ spec fn count_seen<World: System>(
   script: [World.Action],
   step: Int,
 ) -> Int {
-  range_list(0, step).sum(earlier => seen_at(start, viewer, script, earlier).size)
+  range_list(0, step).sum(earlier => seen_at(start, viewer, script, [], earlier).size)
 }
 
 // Whether the viewer observes anything at all when this world runs the script.
@@ -47,22 +77,26 @@ spec fn is_record_of<World: System>(
   record: Run<World>,
   viewer: World.Viewer,
   script: [World.Action],
+  variations: [VariedStep<World.Action>],
 ) -> Bool {
   opaque
 
   record.observations.size == script.size + 1 and every step, seen in record.observations {
-    seen == seen_at(record.start, viewer, script, step)
+    seen == seen_at(record.start, viewer, script, variations, step)
   }
 }
+
+// In these, `a` runs the script as it's written, and `b` runs it with the variations.
 
 spec fn looks_same_at<World: System>(
   a: World,
   b: World,
   viewer: World.Viewer,
   script: [World.Action],
+  variations: [VariedStep<World.Action>],
   step: Int,
 ) -> Bool {
-  seen_at(a, viewer, script, step) == seen_at(b, viewer, script, step)
+  seen_at(a, viewer, script, [], step) == seen_at(b, viewer, script, variations, step)
 }
 
 spec fn publishes_same_at<World: System>(
@@ -70,51 +104,108 @@ spec fn publishes_same_at<World: System>(
   b: World,
   viewer: World.Viewer,
   script: [World.Action],
+  variations: [VariedStep<World.Action>],
   step: Int,
 ) -> Bool {
-  world_at(a, script, step).published(viewer) == world_at(b, script, step).published(viewer)
+  world_at(a, script, [], step).published(viewer)
+    == world_at(b, script, variations, step).published(viewer)
 }
 
-// Whether the observations and the published facts are the same at every step before this one.
+// What b's world would be at this step without the step's own change. At step 0, that's its data.
+spec fn unchanged_at<World: System>(
+  a: World,
+  b: World,
+  script: [World.Action],
+  variations: [VariedStep<World.Action>],
+  step: Int,
+) -> World {
+  if step <= 0 or step > script.size { return a }
+  world_after(world_at(b, script, variations, step - 1), script[step - 1])
+}
+
+// Whether this step's change, if it has one, leaves alone what the viewer may know.
+spec fn is_hidden_at<World: System>(
+  a: World,
+  b: World,
+  viewer: World.Viewer,
+  script: [World.Action],
+  variations: [VariedStep<World.Action>],
+  step: Int,
+) -> Bool {
+  (step > 0 and listed_at(variations, step) is none)
+    or unchanged_at(a, b, script, variations, step).may_know(viewer)
+      == world_at(b, script, variations, step).may_know(viewer)
+}
+
+// Whether each step before this one has the same observations and published facts, and no change
+// that isn't hidden.
 spec fn agrees_before<World: System>(
   a: World,
   b: World,
   viewer: World.Viewer,
   script: [World.Action],
+  variations: [VariedStep<World.Action>],
   step: Int,
 ) -> Bool {
   every earlier in 0..step {
-    looks_same_at(a, b, viewer, script, earlier)
-      and publishes_same_at(a, b, viewer, script, earlier)
+    looks_same_at(a, b, viewer, script, variations, earlier)
+      and publishes_same_at(a, b, viewer, script, variations, earlier)
+      and is_hidden_at(a, b, viewer, script, variations, earlier)
   }
 }
 
-// Whether two worlds start the same in all that the viewer may know, first look different to her at
-// this step, and have published the same facts up to and including it.
+// Whether two worlds start the same in all that the viewer may know, and first look different to
+// her at this step. Up to and including it, they publish the same facts and each change is hidden.
 spec fn first_leaks_at<World: System>(
   a: World,
   b: World,
   viewer: World.Viewer,
   script: [World.Action],
+  variations: [VariedStep<World.Action>],
   step: Int,
 ) -> Bool {
   opaque
 
   0 <= step <= script.size
     and a.may_know(viewer) == b.may_know(viewer)
-    and agrees_before(a, b, viewer, script, step)
-    and publishes_same_at(a, b, viewer, script, step)
-    and not looks_same_at(a, b, viewer, script, step)
+    and agrees_before(a, b, viewer, script, variations, step)
+    and publishes_same_at(a, b, viewer, script, variations, step)
+    and is_hidden_at(a, b, viewer, script, variations, step)
+    and not looks_same_at(a, b, viewer, script, variations, step)
+}
+
+// Whether a pair gets to this step, isn't discarded there, and has a change there that can't be
+// shown to be hidden. It's only called :not_hidden if what the viewer may know really differs.
+spec fn is_refused_at<World: System>(
+  refusal: Comparison,
+  a: World,
+  b: World,
+  viewer: World.Viewer,
+  script: [World.Action],
+  variations: [VariedStep<World.Action>],
+  step: Int,
+) -> Bool {
+  opaque
+
+  unchanged = unchanged_at(a, b, script, variations, step)
+  changed = world_at(b, script, variations, step)
+  agrees_before(a, b, viewer, script, variations, step)
+    and publishes_same_at(a, b, viewer, script, variations, step)
+    and not is_hidden_at(a, b, viewer, script, variations, step)
+    and (refusal is :not_hidden) == is_known_comparable(unchanged, viewer)
+    and if refusal is :not_hidden {
+      not identical(unchanged.may_know(viewer), changed.may_know(viewer))
+    }
 }
 
 // Whether a Leak's fields all tell the truth about its two worlds.
 spec fn Leak.is_real(self) -> Bool {
   opaque
 
-  first_leaks_at(@original.start, @changed.start, @viewer, @script, @step)
+  first_leaks_at(@original.start, @changed.start, @viewer, @script, [], @step)
     and identical(@changed.start, varied(@original.start, @changes))
-    and is_record_of(@original, @viewer, @script)
-    and is_record_of(@changed, @viewer, @script)
+    and is_record_of(@original, @viewer, @script, [])
+    and is_record_of(@changed, @viewer, @script, [])
 }
 
 // Whether leaving out any one action or change would lose the leak.
