@@ -51,9 +51,15 @@ Counts is Shown {
 
 Leak<World> is Shown {
   fn text(self) -> Text {
-    var lines: List<Text> = ["  hidden change: {describe_changes(@changes)}"]
+    var lines: List<Text> = ["  hidden change: {describe_changes(@changes, @variations)}"]
     for step in 0..=@step {
       lines.push(if step == 0 { "  0. at the start" } else { "  {step}. {@script[step - 1]}" })
+      match variation_at(@variations, step) {
+        some(:left_out) => lines.push("       varied:   left out")
+        some(:replaced(action)) => lines.push("       varied:   replaced with {action}")
+        none => {}
+      }
+
       seen = @original.observations[step]
       if step == @step {
         lines.push("       original: {describe_seen(seen)}")
@@ -82,6 +88,16 @@ fn describe_seen(observations: [Observation]) -> Text {
   if observations.is_empty() { "nothing" } else { observations.map(seen => "{seen}").join(", ") }
 }
 
-fn describe_changes<Change: Shown>(changes: [Change]) -> Text {
-  changes.map(change => "{change}").join(", then ")
+fn describe_changes<Change: Shown, Action: Shown>(
+  changes: [Change],
+  variations: [VariedStep<Action>],
+) -> Text {
+  (changes.map(change => "{change}") + variations.map(describe_varied)).join(", then ")
+}
+
+fn describe_varied<Action: Shown>(varied: VariedStep<Action>) -> Text {
+  match varied.variation {
+    :left_out => "leaving out step {varied.step}"
+    :replaced(action) => "replacing step {varied.step} with {action}"
+  }
 }

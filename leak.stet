@@ -7,11 +7,14 @@ import ./reduce { cut_is_subsequence, is_subsequence, reduce, subsequences_chain
 pub type Leak<World: System> {
   pub readonly viewer: World.Viewer,
 
-  // The hidden changes that showed through. They lead from `original.start` to `changed.start`.
+  // The data changes that showed through. They lead from `original.start` to `changed.start`.
   pub readonly changes: List<World.Change>,
 
-  // The actions that both worlds ran. They're from the script that was checked, and in its order.
+  // The original run's actions. They're from the script that was checked, and in its order.
   pub readonly script: List<World.Action>,
+
+  // What the changed run did in place of some of them. Their steps are counted in this script.
+  pub readonly variations: List<VariedStep<World.Action>>,
 
   // The first step at which the observations differ, counted in this reduced script. It's 0 if they
   // differ before any action.
@@ -26,8 +29,9 @@ fn reduce_leak<World: System>(
   changes: [World.Change],
   viewer: World.Viewer,
   script: [World.Action],
+  variations: [VariedStep<World.Action>],
 ) -> Leak<World> {
-  proved require is_offered_leak(start, changes, viewer, script)
+  proved require is_offered_leak(start, changes, viewer, script, variations)
   claim identical(result.original.start, start) and identical(result.viewer, viewer)
   claim result.is_real() and result.is_reduced()
   claim is_subsequence(result.script, script)
@@ -37,25 +41,33 @@ fn reduce_leak<World: System>(
   proof cut_is_subsequence(texts_of(changes), 0, 0)
 
   // With fewer actions, a change may no longer be needed, and the other way around.
-  var kept_changes = copy changes, kept_script = copy script
+  var kept_changes = copy changes, kept_script = copy script, kept_variations = copy variations
   loop {
     // What's kept is always on offer and leaks, so it has a match, and the panic can't happen.
-    invariant is_offered_leak(start, kept_changes, viewer, kept_script)
+    invariant is_offered_leak(start, kept_changes, viewer, kept_script, kept_variations)
 
     // Things are only ever left out.
     invariant is_subsequence(kept_script, script)
     invariant is_subsequence(texts_of(kept_changes), texts_of(changes))
-    decreases kept_changes.size
+    decreases kept_changes.size + kept_variations.size
 
     spec script_before = kept_script
     changed = vary(start, kept_changes)
-    kept_script = reduce(kept_script, actions => leaks(start, changed, viewer, actions))
+    (kept_script, kept_variations) =
+      reduce_steps(start, changed, viewer, kept_script, kept_variations)
     proof subsequences_chain(kept_script, script_before, script)
+
+    needed = reduce(kept_variations, rest => leaks(start, changed, viewer, kept_script, rest))
+    if needed.size < kept_variations.size {
+      kept_variations = needed
+      continue
+    }
 
     // Leaving out a change alters what's on offer after it, and `apply` is promised only what is.
     // So the rest are looked up again among the offers.
-    fewer = reduce(kept_changes, rest => leaks_through(start, rest, viewer, kept_script))
-    offered = leaking_matches(start, fewer, viewer, kept_script)[0]
+    fewer =
+      reduce(kept_changes, rest => leaks_through(start, rest, viewer, kept_script, kept_variations))
+    offered = leaking_matches(start, fewer, viewer, kept_script, kept_variations)[0]
     if offered.size < kept_changes.size {
       proof texts_are_subsequence(fewer, kept_changes)
       proof subsequences_chain(texts_of(fewer), texts_of(kept_changes), texts_of(changes))
@@ -63,15 +75,16 @@ fn reduce_leak<World: System>(
       continue
     }
 
-    :leaked(step) =
-      compare(start, changed, viewer, kept_script) else panic("reducing lost the leak")
+    :leaked(step) = compare(start, changed, viewer, kept_script, kept_variations)
+      else panic("reducing lost the leak")
     return Leak {
       viewer,
       changes: kept_changes,
       script: kept_script,
+      variations: kept_variations,
       step,
       original: run(start, viewer, kept_script),
-      changed: run(changed, viewer, kept_script),
+      changed: run(changed, viewer, kept_script, kept_variations),
     }
   }
 }
@@ -81,8 +94,9 @@ fn leaks<World: System>(
   changed: World,
   viewer: World.Viewer,
   script: [World.Action],
+  variations: [VariedStep<World.Action>],
 ) -> Bool {
-  compare(original, changed, viewer, script) is :leaked(_)
+  compare(original, changed, viewer, script, variations) is :leaked(_)
 }
 
 // Whether these changes, or others that print as they do, can be made and then leak.
@@ -91,8 +105,9 @@ fn leaks_through<World: System>(
   changes: [World.Change],
   viewer: World.Viewer,
   script: [World.Action],
+  variations: [VariedStep<World.Action>],
 ) -> Bool {
-  claim if is_offered_leak(start, changes, viewer, script) { result }
+  claim if is_offered_leak(start, changes, viewer, script, variations) { result }
 
-  not leaking_matches(start, changes, viewer, script).is_empty()
+  not leaking_matches(start, changes, viewer, script, variations).is_empty()
 }

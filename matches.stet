@@ -8,15 +8,17 @@ fn leaking_matches<World: System>(
   wanted: [World.Change],
   viewer: World.Viewer,
   script: [World.Action],
+  variations: [VariedStep<World.Action>],
 ) -> List<List<World.Change>> {
   claim every changes in result {
-    is_offered_leak(start, changes, viewer, script) and texts_of(changes) == texts_of(wanted)
+    is_offered_leak(start, changes, viewer, script, variations)
+      and texts_of(changes) == texts_of(wanted)
   }
 
-  claim if is_offered_leak(start, wanted, viewer, script) { result.size > 0 }
+  claim if is_offered_leak(start, wanted, viewer, script, variations) { result.size > 0 }
 
   offered_matches(start, wanted, viewer)
-    .filter(changes => leaks(start, vary(start, changes), viewer, script))
+    .filter(changes => leaks(start, vary(start, changes), viewer, script, variations))
 }
 
 // The sequences of changes on offer that print as `wanted` does. There's seldom more than one.

@@ -73,6 +73,7 @@ pub proof fn leak_ends_its_script<World: System>(leak: Leak<World>) {
     changed,
     viewer,
     without(script, script.size - 1, script.size),
+    [],
   ) returns _ {
     leak.step == script.size
   }

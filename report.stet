@@ -81,7 +81,10 @@ fn verdict_of<World: System>(
 ) -> Verdict<World> {
   proved require keeps_a_leak(found, start, viewer, script)
 
-  if found.first_leak is some(changes) { return :leak(reduce_leak(start, changes, viewer, script)) }
+  if found.first_leak is some(changes) {
+    return :leak(reduce_leak(start, changes, viewer, script, []))
+  }
+
   if gap_in(found, start) is some(gap) { :inconclusive(gap) } else { :no_leak }
 }
 

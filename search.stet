@@ -141,7 +141,10 @@ fn try_extensions<World: System>(
       :discarded(_) => found.counts.discarded += 1
       :not_hidden => {
         proof one_is_not_hidden(start, changes, viewer, script)
-        fail NotHidden { viewer: "{viewer}", change: describe_changes(changes) }
+        fail NotHidden {
+          viewer: "{viewer}",
+          change: describe_changes(changes, List<VariedStep<World.Action>>()),
+        }
       }
       :known_not_comparable => panic("check_viewer doesn't search for such a viewer")
     }

@@ -66,7 +66,7 @@ spec fn keeps_a_leak<World: System>(
 ) -> Bool {
   opaque
 
-  if found.first_leak is some(changes) { is_offered_leak(start, changes, viewer, script) }
+  if found.first_leak is some(changes) { is_offered_leak(start, changes, viewer, script, []) }
 }
 
 // Whether a leak is kept exactly if one was counted, and `has_observed` is true to its name. In a

@@ -202,37 +202,68 @@ spec fn is_refused_at<World: System>(
 spec fn Leak.is_real(self) -> Bool {
   opaque
 
-  first_leaks_at(@original.start, @changed.start, @viewer, @script, [], @step)
+  first_leaks_at(@original.start, @changed.start, @viewer, @script, @variations, @step)
     and identical(@changed.start, varied(@original.start, @changes))
     and is_record_of(@original, @viewer, @script, [])
-    and is_record_of(@changed, @viewer, @script, [])
+    and is_record_of(@changed, @viewer, @script, @variations)
 }
 
-// Whether leaving out any one action or change would lose the leak.
+// Whether dropping any one step, variation or data change would lose the leak.
 spec fn Leak.is_reduced(self) -> Bool {
   opaque
 
-  (every at in 0..@script.size {
-    not leaks(@original.start, @changed.start, @viewer, without(@script, at, at + 1))
-  })
+  needs_every_step(@original.start, @changed.start, @viewer, @script, @variations)
+    and (every at in 0..@variations.size {
+      not leaks(@original.start, @changed.start, @viewer, @script, without(@variations, at, at + 1))
+    })
     and every at in 0..@changes.size {
       rest = without(@changes, at, at + 1)
 
       // The `if` only supposes that this call returns, as it did when reducing made it.
-      if leaks_through(@original.start, rest, @viewer, @script) returns _ {
-        not is_offered_leak(@original.start, rest, @viewer, @script)
+      if leaks_through(@original.start, rest, @viewer, @script, @variations) returns _ {
+        not is_offered_leak(@original.start, rest, @viewer, @script, @variations)
       }
     }
 }
 
-// Whether these very changes are on offer, and leak.
+// Whether a pair wouldn't leak if any one step were dropped, along with its variation.
+spec fn needs_every_step<World: System>(
+  a: World,
+  b: World,
+  viewer: World.Viewer,
+  script: [World.Action],
+  variations: [VariedStep<World.Action>],
+) -> Bool {
+  opaque
+
+  every at in 0..script.size {
+    not leaks(a, b, viewer, without(script, at, at + 1), without_step(variations, at + 1))
+  }
+}
+
+// The variations once a step has been dropped. Its own goes, and the later ones move up.
+spec fn without_step<Action>(
+  variations: [VariedStep<Action>],
+  step: Int,
+) -> List<VariedStep<Action>> {
+  claim result.size <= variations.size
+
+  last = variations.last() else return []
+  others = without_step(variations[..variations.size - 1], step)
+  if last.step == step { return others }
+  others + [if 0 < step < last.step { VariedStep { ..last, step: last.step - 1 } } else { last }]
+}
+
+// Whether these very data changes are on offer, and leak along with the variations.
 spec fn is_offered_leak<World: System>(
   start: World,
   changes: [World.Change],
   viewer: World.Viewer,
   script: [World.Action],
+  variations: [VariedStep<World.Action>],
 ) -> Bool {
-  is_on_offer(start, changes, viewer) and leaks(start, varied(start, changes), viewer, script)
+  is_on_offer(start, changes, viewer)
+    and leaks(start, varied(start, changes), viewer, script, variations)
 }
 
 // Whether a finding is about this viewer, counts each of her pairs once, and has a verdict that's
@@ -288,7 +319,7 @@ spec fn none_leaks<World: System>(
 ) -> Bool {
   every changes: List<World.Change> {
     if 1 <= changes.size <= max_changes and is_on_offer(start, changes, viewer) {
-      not leaks(start, varied(start, changes), viewer, script)
+      not leaks(start, varied(start, changes), viewer, script, [])
     }
   }
 }

@@ -57,7 +57,10 @@ pub Tracker is System {
       }
       :add_note(customer) => @notes[Int(customer)] += 1
       :give => @notes[1] += 1
-      :share => @notes[1] += @notes[0]
+      :share => {
+        @notes[1] += @notes[0]
+        if @flaw is not none { @last_word = "shared" }
+      }
     }
 
     "ok"
