@@ -34,26 +34,13 @@ fn offered_matches<World: System>(
 
   claim if is_on_offer(start, wanted, viewer) { is_among(wanted, result) }
 
-  var sequences: List<List<World.Change>> = [[]]
-  for at, change in wanted {
-    invariant every changes in sequences {
-      changes.size == at
-        and is_on_offer(start, changes, viewer)
-        and texts_of(changes) == texts_of(wanted[..at])
-    }
-
-    invariant if is_on_offer(start, wanted, viewer) { is_among(wanted[..at], sequences) }
-
-    longer = extend_all(start, sequences, viewer)
-    prove if is_on_offer(start, wanted, viewer) { is_among(wanted[..at + 1], longer) } by {
-      prove identical(wanted[..at + 1], wanted[..at] + [change])
-      is_extended(start, sequences, wanted[..at], wanted[..at + 1], viewer)
-    }
-
-    sequences = longer.filter(changes => print_alike(changes, wanted[..at + 1]))
+  var pairs: List<Pair<World>> = [Pair {}]
+  for at in 0..wanted.size {
+    pairs = extend_all(start, pairs, viewer, [])
+      .filter(pair => print_alike(pair.changes, wanted[..at + 1]))
   }
 
-  sequences
+  pairs.map(pair => pair.changes)
 }
 
 fn print_alike<Change: Shown>(a: [Change], b: [Change]) -> Bool {

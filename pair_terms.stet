@@ -2,83 +2,145 @@
 
 part of telltale
 
-// Every sequence of 1 to `max_changes` changes on offer, shortest first. Each makes one pair.
-spec fn sequences_up_to<World: System>(
-  start: World,
-  viewer: World.Viewer,
-  max_changes: Int,
-) -> List<List<World.Change>> {
-  if max_changes <= 0 { return [] }
-  sequences_up_to(start, viewer, max_changes - 1) + sequences_of(start, viewer, max_changes)
+// How many hidden changes a pair has.
+spec fn Pair.size(self) -> Int { @changes.size + @variations.size }
+
+// Whether a pair's changes are all on offer for this viewer, with at most one at each step.
+spec fn Pair.is_offered(self, start: World, viewer: World.Viewer, script: [World.Action]) -> Bool {
+  is_on_offer(start, @changes, viewer) and are_listed<World>(@variations, viewer, script)
 }
 
-spec fn sequences_of<World: System>(
+// Every pair of 1 to `max_changes` changes on offer, those with the fewest first.
+spec fn pairs_up_to<World: System>(
   start: World,
   viewer: World.Viewer,
+  script: [World.Action],
+  max_changes: Int,
+) -> List<Pair<World>> {
+  if max_changes <= 0 { return [] }
+  pairs_up_to(start, viewer, script, max_changes - 1) + pairs_of(start, viewer, script, max_changes)
+}
+
+spec fn pairs_of<World: System>(
+  start: World,
+  viewer: World.Viewer,
+  script: [World.Action],
   size: Int,
-) -> List<List<World.Change>> {
-  if size <= 0 { return [[]] }
-  extensions_of_all(start, sequences_of(start, viewer, size - 1), viewer)
+) -> List<Pair<World>> {
+  if size <= 0 { return [Pair {}] }
+  offers = variations_of<World>(viewer, script)
+  extensions_of_all(start, pairs_of(start, viewer, script, size - 1), viewer, offers)
 }
 
 spec fn extensions_of_all<World: System>(
   start: World,
-  sequences: [List<World.Change>],
+  pairs: [Pair<World>],
   viewer: World.Viewer,
-) -> List<List<World.Change>> {
-  last = sequences.last() else return []
-  extensions_of_all(start, sequences[..sequences.size - 1], viewer)
-    + extensions(start, last, viewer)
+  offers: [VariedStep<World.Action>],
+) -> List<Pair<World>> {
+  last = pairs.last() else return []
+  extensions_of_all(start, pairs[..pairs.size - 1], viewer, offers)
+    + extensions(start, last, viewer, offers)
 }
 
 spec fn extensions<World: System>(
   start: World,
-  earlier: [World.Change],
+  earlier: Pair<World>,
   viewer: World.Viewer,
-) -> List<List<World.Change>> {
-  followed_by_each(earlier, offers_of(varied(start, earlier), viewer) else [])
+  offers: [VariedStep<World.Action>],
+) -> List<Pair<World>> {
+  opaque
+
+  if earlier.variations.last() is some(last) {
+    return offers
+      .filter(offer => offer.step > last.step)
+      .map(offer => earlier.with_variation(offer))
+  }
+
+  changes = offers_of(varied(start, earlier.changes), viewer) else []
+  changes.map(change => earlier.with_change(change))
+    + offers.map(offer => earlier.with_variation(offer))
 }
 
-spec fn followed_by_each<T>(earlier: [T], items: [T]) -> List<List<T>> {
-  claim result.size == items.size
-  claim every at, item in items { identical(result[at], earlier + [item]) }
+// A proof's lists have no limit, but a Pair's are code's, which never get this long.
+const most_items = 1 << 48
 
-  last = items.last() else return []
-  followed_by_each(earlier, items[..items.size - 1]) + [earlier + [last]]
+spec fn Pair.with_change(self, change: World.Change) -> Pair<World> {
+  if @changes.size < most_items { Pair { ..self, changes: @changes + [change] } } else { self }
 }
 
-type Ending = same | leaked | discarded | unchanged
+spec fn Pair.with_variation(self, offer: VariedStep<World.Action>) -> Pair<World> {
+  if @variations.size < most_items {
+    Pair { ..self, variations: @variations + [offer] }
+  } else {
+    self
+  }
+}
 
-// How the pair that each sequence makes ends.
+// Every variation that's listed for one of the script's actions.
+spec fn variations_of<World: System>(
+  viewer: World.Viewer,
+  script: [World.Action],
+) -> List<VariedStep<World.Action>> {
+  if script.size == 0 or script.size > most_items { return [] }
+  listed = listed_for<World>(viewer, script[script.size - 1]) else []
+  variations_of<World>(viewer, script[..script.size - 1])
+    + listed.map(variation => VariedStep { step: script.size, variation })
+}
+
+// Whether a variation leaves its action out, or replaces it with one that prints differently.
+spec fn is_another_action<Action: Shown>(offer: VariedStep<Action>, script: [Action]) -> Bool {
+  :replaced(action) = offer.variation else return true
+  script.get(offer.step - 1) is some(written) and text_of(action) != text_of(written)
+}
+
+// A pair that's the same has the step from which it really differs.
+type Ending = same(differs_from: Size) | leaked | discarded | unchanged
+
+// How each of these pairs ends.
 spec fn endings_of<World: System>(
   start: World,
-  sequences: [List<World.Change>],
+  pairs: [Pair<World>],
   viewer: World.Viewer,
   script: [World.Action],
 ) -> List<Ending?> {
-  sequences.map(changes => ending_of(start, varied(start, changes), viewer, script))
+  pairs.map(pair => pair.ending(start, viewer, script))
 }
 
-// The first of these sequences whose pair leaks.
+spec fn Pair.ending(self, start: World, viewer: World.Viewer, script: [World.Action]) -> Ending? {
+  ending_of(start, varied(start, @changes), viewer, script, @variations)
+}
+
+// The first of these pairs that leaks.
 spec fn first_leaking<World: System>(
   start: World,
-  sequences: [List<World.Change>],
+  pairs: [Pair<World>],
   viewer: World.Viewer,
   script: [World.Action],
-) -> List<World.Change>? {
-  last = sequences.last() else return none
-  if first_leaking(start, sequences[..sequences.size - 1], viewer, script) is some(first) {
-    return first
-  }
+) -> Pair<World>? {
+  last = pairs.last() else return none
+  if first_leaking(start, pairs[..pairs.size - 1], viewer, script) is some(first) { return first }
 
-  if ending_of(start, varied(start, last), viewer, script) == :leaked { last } else { none }
+  if last.ending(start, viewer, script) == :leaked { last } else { none }
+}
+
+// The earliest step from which one of the pairs that are the same really differs.
+spec fn earliest_difference(endings: [Ending?]) -> Size? {
+  last = endings.last() else return none
+  others = earliest_difference(endings[..endings.size - 1])
+  if last is some(:same(step)) { earlier_of(others, step) } else { others }
+}
+
+spec fn earlier_of(a: Size?, b: Size?) -> Size? {
+  first = a else return b
+  if b is some(second) and second < first { b } else { a }
 }
 
 // Whether every pair has an ending, and these are the counts of `before` with each ending added to
 // its own count.
 spec fn Counts.tallies(self, endings: [Ending?], before: Counts) -> Bool {
   endings.count_of(none) == 0
-    and @same == before.same + endings.count_of(:same)
+    and @same == before.same + endings.count(ending => ending is some(:same(_)))
     and @leaked == before.leaked + endings.count_of(:leaked)
     and @discarded == before.discarded + endings.count_of(:discarded)
     and @unchanged == before.unchanged + endings.count_of(:unchanged)
@@ -91,6 +153,13 @@ fn offers_of<World: System>(world: World, viewer: World.Viewer) -> List<World.Ch
   world.hidden_changes(viewer)
 }
 
+fn listed_for<World: System>(
+  viewer: World.Viewer,
+  action: World.Action,
+) -> List<Variation<World.Action>>? {
+  World.variations(viewer, action)
+}
+
 fn text_of<Change: Shown>(change: Change) -> Text? { "{change}" }
 
 fn ending_of<World: System>(
@@ -98,9 +167,14 @@ fn ending_of<World: System>(
   changed: World,
   viewer: World.Viewer,
   script: [World.Action],
+  variations: [VariedStep<World.Action>],
 ) -> Ending? {
-  match compare(start, changed, viewer, script) {
-    :same(_) => if changed == start { :unchanged } else { :same }
+  match compare(start, changed, viewer, script, variations) {
+    :same(_) => if first_difference(start, changed, script, variations) is some(step) {
+      :same(step)
+    } else {
+      :unchanged
+    }
     :leaked(_) => :leaked
     :discarded(_) => :discarded
     :not_hidden | :known_not_comparable => none

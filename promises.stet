@@ -21,8 +21,8 @@ pub proof fn clean_means_compared<World: System>(
   }
 }
 
-// Whether the viewer observes something, and some changes make another world, which looks the same
-// to her at every step.
+// Whether some pair looks the same to the viewer at every step, though she observes something once
+// it really differs.
 spec fn was_compared<World: System>(
   start: World,
   viewer: World.Viewer,
@@ -31,11 +31,26 @@ spec fn was_compared<World: System>(
 ) -> Bool {
   opaque
 
-  (any step in 0..=script.size { seen_at(start, viewer, script, [], step).size > 0 })
-    and any changes in sequences_up_to(start, viewer, max_changes) {
-      not identical(varied(start, changes), start)
-        and agrees_before(start, varied(start, changes), viewer, script, [], script.size + 1)
-    }
+  any pair in pairs_up_to(start, viewer, script, max_changes) {
+    changed = varied(start, pair.changes)
+    agrees_before(start, changed, viewer, script, pair.variations, script.size + 1)
+      and any step in 0..=script.size {
+        differs_by(start, changed, script, pair.variations, step)
+          and sees_from(start, viewer, script, step)
+      }
+  }
+}
+
+// Whether two runs start from other worlds, or have taken other actions by this step.
+spec fn differs_by<World: System>(
+  a: World,
+  b: World,
+  script: [World.Action],
+  variations: [VariedStep<World.Action>],
+  step: Int,
+) -> Bool {
+  not identical(a, b)
+    or any offer in variations { offer.step <= step and is_another_action(offer, script) }
 }
 
 proof fn no_leak_means_compared<World: System>(
@@ -47,17 +62,6 @@ proof fn no_leak_means_compared<World: System>(
 ) {
   require finding.is_right(start, viewer, script, max_changes) and finding.verdict is :no_leak
   claim was_compared(start, viewer, script, max_changes)
-
-  sequences = sequences_up_to(start, viewer, max_changes)
-  endings = endings_of(start, sequences, viewer, script)
-  prove any step in 0..=script.size { seen_at(start, viewer, script, [], step).size > 0 }
-  prove any ending in endings { ending == :same }
-  if endings.find_where(ending => ending == :same) is some(at) {
-    changed = varied(start, sequences[at])
-    prove ending_of(start, changed, viewer, script) == :same
-    prove not identical(changed, start)
-    prove agrees_before(start, changed, viewer, script, [], script.size + 1)
-  }
 }
 
 // A leak's script ends at the step that leaks, so no published fact differs anywhere in its runs.

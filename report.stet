@@ -11,10 +11,17 @@ pub data Finding<World: System> { viewer: World.Viewer, counts: Counts, verdict:
 pub type Verdict<World: System> = no_leak | leak(Leak<World>) | inconclusive(Gap)
 
 // Why a viewer's pairs couldn't have shown a leak, or weren't followed to the end of the script.
-pub type Gap = no_changes | all_discarded | nothing_observed | not_comparable | known_not_comparable
+pub type Gap =
+  | no_changes
+  | all_discarded
+  | nothing_observed
+  | nothing_observed_after
+  | not_comparable
+  | known_not_comparable
 
-// For each viewer, pairs `start` with every world that up to `max_changes` of her hidden changes
-// lead to, and runs the script in both.
+// For each viewer, pairs the script's run from `start` with every run that up to `max_changes` of
+// her hidden changes lead to. Those are changes to the data, and variations of the script's
+// actions.
 pub fn check<World: System>(
   start: World,
   viewers: [World.Viewer],
@@ -23,7 +30,7 @@ pub fn check<World: System>(
 ) -> Report<World> fails NotHidden {
   // It fails exactly if some changes on offer alter what a viewer may know, where == can tell.
   claim succeeds == every viewer in viewers {
-    if is_known_comparable(start, viewer) { all_are_hidden(start, viewer, max_changes) }
+    if is_known_comparable(start, viewer) { all_are_hidden(start, viewer, script, max_changes) }
   }
 
   claim if succeeds { result.findings.size == viewers.size }
@@ -56,11 +63,12 @@ fn check_viewer<World: System>(
   max_changes: MaxChanges,
 ) -> Finding<World> fails NotHidden {
   claim succeeds
-    == (not is_known_comparable(start, viewer) or all_are_hidden(start, viewer, max_changes))
+    == (not is_known_comparable(start, viewer)
+      or all_are_hidden(start, viewer, script, max_changes))
   claim if succeeds { result.is_right(start, viewer, script, max_changes) }
 
   // No change is blamed unless one really alters what she may know.
-  claim if fails { not keep_what_is_known(start, viewer) }
+  claim if fails { not keep_what_is_known(start, viewer, script) }
 
   // If she may know a NaN, no two worlds can be shown to start out the same to her.
   known = start.may_know(viewer)
@@ -74,28 +82,52 @@ fn check_viewer<World: System>(
 }
 
 fn verdict_of<World: System>(
-  found: Search<World.Change>,
+  found: Search<World>,
   start: World,
   viewer: World.Viewer,
   script: [World.Action],
 ) -> Verdict<World> {
   proved require keeps_a_leak(found, start, viewer, script)
 
-  if found.first_leak is some(changes) {
-    return :leak(reduce_leak(start, changes, viewer, script, []))
+  if found.first_leak is some(pair) {
+    return :leak(reduce_leak(start, pair.changes, viewer, script, pair.variations))
   }
 
-  if gap_in(found, start) is some(gap) { :inconclusive(gap) } else { :no_leak }
+  if gap_in(found, start, viewer, script) is some(gap) { :inconclusive(gap) } else { :no_leak }
 }
 
 // What keeps a search that found no leak from counting as a pass.
-fn gap_in<World: System>(found: Search<World.Change>, start: World) -> Gap? {
+fn gap_in<World: System>(
+  found: Search<World>,
+  start: World,
+  viewer: World.Viewer,
+  script: [World.Action],
+) -> Gap? {
   if found.counts.same == 0 {
     return if found.counts.discarded == 0 { :no_changes } else { :all_discarded }
   }
 
   if not found.has_observed { return :nothing_observed }
 
+  // In a pair that's the same, she sees just what she does of the original run.
+  if found.differs_from is some(step)
+      and step > 0
+      and not observes_from(start, viewer, script, step) {
+    return :nothing_observed_after
+  }
+
   // A world that holds a NaN differs even from itself, so its changes may all have done nothing.
   if start == start { none } else { :not_comparable }
+}
+
+// Whether the viewer observes anything at or after this step.
+fn observes_from<World: System>(
+  start: World,
+  viewer: World.Viewer,
+  script: [World.Action],
+  step: Size,
+) -> Bool {
+  claim result == sees_from(start, viewer, script, step)
+
+  run(start, viewer, script).observations[step..].any(seen => not seen.is_empty())
 }

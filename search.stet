@@ -11,11 +11,13 @@ pub data Counts {
   leaked: Size = 0,
   discarded: Size = 0,
 
-  // Pairs whose changes did nothing, or undid each other. That they look the same shows nothing.
+  // Pairs that never really differed: their worlds started equal, and their actions printed alike.
+  // That they look the same shows nothing.
   unchanged: Size = 0,
 }
 
-// A mistake in the System: hidden_changes offered a change to something that may_know includes.
+// A mistake in the System: hidden_changes offered a change to something that may_know includes,
+// or variations did.
 pub data NotHidden { viewer: Text, change: Text }
 
 NotHidden is Shown {
@@ -24,44 +26,49 @@ NotHidden is Shown {
   }
 }
 
-type Search<Change: Copy + Owned> {
+type Search<World: System> {
   counts: Counts = Counts {},
 
   // Whether the viewer observed anything in a pair that was the same.
   has_observed: Bool = false,
 
-  // The changes of the first pair that leaked. No pair with fewer did.
-  first_leak: List<Change>? = none,
+  // The earliest step from which a pair that was the same really differed.
+  differs_from: Size? = none,
+
+  // The first pair that leaked. No pair with fewer changes did.
+  first_leak: Pair<World>? = none,
 }
 
-// Pairs `start` with the world that each sequence of hidden changes leads to, shortest first.
+// Runs each pair of up to `max_changes` hidden changes, those with the fewest first.
 fn search<World: System>(
   start: World,
   viewer: World.Viewer,
   script: [World.Action],
   max_changes: MaxChanges,
-) -> Search<World.Change> fails NotHidden {
-  spec sequences = sequences_up_to(start, viewer, max_changes)
+) -> Search<World> fails NotHidden {
+  spec pairs = pairs_up_to(start, viewer, script, max_changes)
 
   claim if succeeds {
-    is_record_after(result, Search {}, start, sequences, viewer, script)
+    is_record_after(result, Search {}, start, pairs, viewer, script)
   }
 
   claim if succeeds { is_sound(result, start, viewer, script) }
   claim if succeeds { keeps_a_leak(result, start, viewer, script) }
-  claim if fails { not all_are_hidden(start, viewer, max_changes) }
+  claim if fails { not all_are_hidden(start, viewer, script, max_changes) }
 
-  // Sequences are kept and not their worlds, which may be large. The longest are by far the most,
-  // so they're never all held at once.
-  var found = Search<World.Change> {}, shorter: List<List<World.Change>> = [[]], size = 1
+  offers = offered_variations<World>(viewer, script)
+
+  // Changes are kept and not their worlds, which may be large. The longest are by far the most, so
+  // they're never all held at once.
+  var found = Search<World> {}, shorter: List<Pair<World>> = [Pair {}], size = 1
   loop {
-    spec tried = sequences_up_to(start, viewer, size - 1)
+    spec tried = pairs_up_to(start, viewer, script, size - 1)
 
-    // Every shorter sequence has been counted, and `shorter` has all of those that can be extended.
+    // Every shorter pair has been counted, and `shorter` has all of those that can be extended.
     invariant is_record_after(found, Search {}, start, tried, viewer, script)
-    invariant identical(shorter, sequences_of(start, viewer, size - 1))
+    invariant identical(shorter, pairs_of(start, viewer, script, size - 1))
     invariant every earlier in shorter {
-      earlier.size == size - 1 and is_on_offer(start, earlier, viewer)
+      earlier.size() == size - 1 and earlier.is_offered(start, viewer, script)
     }
 
     invariant 1 <= size <= max_changes
@@ -69,7 +76,7 @@ fn search<World: System>(
 
     spec before = found
     for done, earlier in shorter {
-      spec longer = extensions_of_all(start, shorter[..done], viewer)
+      spec longer = extensions_of_all(start, shorter[..done], viewer, offers)
 
       invariant is_record_after(found, before, start, longer, viewer, script)
 
@@ -78,20 +85,20 @@ fn search<World: System>(
       invariant keeps_a_leak(found, start, viewer, script)
 
       spec middle = found
-      spec added = extensions(start, earlier, viewer)
-      try_extensions(edit found, start, earlier, viewer, script)
+      added = extend(start, earlier, viewer, offers)
+      try_pairs(edit found, start, added, viewer, script)
       proof records_join(before, middle, found, start, longer, added, viewer, script)
     }
 
-    spec latest = sequences_of(start, viewer, size)
+    spec latest = pairs_of(start, viewer, script, size)
     proof records_join(Search {}, before, found, start, tried, latest, viewer, script)
 
     if size == max_changes { return found }
 
     // A pair that was discarded is extended too, since another change may restore its facts.
-    shorter = extend_all(start, shorter, viewer)
+    shorter = extend_all(start, shorter, viewer, offers)
     if shorter.is_empty() {
-      proof none_longer(start, viewer, size, max_changes)
+      proof none_longer(start, viewer, script, size, max_changes)
       return found
     }
 
@@ -99,51 +106,52 @@ fn search<World: System>(
   }
 }
 
-// Runs a pair for each change that's on offer after the earlier ones.
-fn try_extensions<World: System>(
-  edit found: Search<World.Change>,
+// Runs each of these pairs, and adds how it ends to what's been found.
+fn try_pairs<World: System>(
+  edit found: Search<World>,
   start: World,
-  earlier: [World.Change],
+  pairs: [Pair<World>],
   viewer: World.Viewer,
   script: [World.Action],
 ) fails NotHidden {
-  spec longer = extensions(start, earlier, viewer)
-
-  proved require is_on_offer(start, earlier, viewer)
+  proved require every pair in pairs { pair.is_offered(start, viewer, script) }
   claim if succeeds {
-    is_record_after(found, old found, start, longer, viewer, script)
+    is_record_after(found, old found, start, pairs, viewer, script)
   }
 
-  claim if fails { not all_are_hidden(start, viewer, earlier.size + 1) }
+  claim if fails {
+    any pair in pairs { not is_hidden(start, pair, viewer, script) }
+  }
+
   claim if is_sound(old found, start, viewer, script) { is_sound(found, start, viewer, script) }
   claim if keeps_a_leak(old found, start, viewer, script) {
     keeps_a_leak(found, start, viewer, script)
   }
 
-  for done, change in vary(start, earlier).hidden_changes(viewer) {
-    invariant is_record_after(found, old found, start, longer[..done], viewer, script)
+  for done, pair in pairs {
+    invariant is_record_after(found, old found, start, pairs[..done], viewer, script)
 
-    changes = earlier + [change]
-    changed = vary(start, changes)
-    proof stays_on_offer(start, earlier, change, viewer)
+    changed = vary(start, pair.changes)
 
     // Equal worlds are run too, since == overlooks some things, such as a Map's order.
-    match compare(start, changed, viewer, script) {
-      :same(_) if changed == start => found.counts.unchanged += 1
-      :same(observations) => {
+    match compare(start, changed, viewer, script, pair.variations) {
+      :same(observations) => if first_difference(start, changed, script, pair.variations)
+          is some(step) {
         found.counts.same += 1
+        found.differs_from = min(step, found.differs_from else step)
         if observations > 0 { found.has_observed = true }
+      } else {
+        found.counts.unchanged += 1
       }
       :leaked(_) => {
         found.counts.leaked += 1
-        if found.first_leak is none { found.first_leak = changes }
+        if found.first_leak is none { found.first_leak = pair }
       }
       :discarded(_) => found.counts.discarded += 1
       :not_hidden => {
-        proof one_is_not_hidden(start, changes, viewer, script)
         fail NotHidden {
           viewer: "{viewer}",
-          change: describe_changes(changes, List<VariedStep<World.Action>>()),
+          change: describe_changes(pair.changes, pair.variations),
         }
       }
       :known_not_comparable => panic("check_viewer doesn't search for such a viewer")
@@ -151,43 +159,24 @@ fn try_extensions<World: System>(
   }
 }
 
-// Follows each sequence with each change that's then on offer.
-fn extend_all<World: System>(
-  start: World,
-  sequences: [List<World.Change>],
-  viewer: World.Viewer,
-) -> List<List<World.Change>> {
-  proved require every earlier in sequences {
-    is_on_offer(start, earlier, viewer) and earlier.size == sequences[0].size
-  }
+// The step from which a pair really differs, if it ever does.
+fn first_difference<World: System>(
+  original: World,
+  changed: World,
+  script: [World.Action],
+  variations: [VariedStep<World.Action>],
+) -> Size? {
+  spec at = variations.find_where(varied => is_another_action(varied, script))
 
-  claim identical(result, extensions_of_all(start, sequences, viewer))
-  claim every changes in result {
-    is_on_offer(start, changes, viewer) and changes.size == sequences[0].size + 1
-  }
+  claim if changed != original { result == 0 }
+  claim if changed == original and at is none { result is none }
+  claim if changed == original and at is some(first) { result == variations[first].step }
 
-  var longer = List<List<World.Change>>()
-  for done, earlier in sequences {
-    // The order is kept, so the pairs are run in the order that the claims list them.
-    invariant identical(longer, extensions_of_all(start, sequences[..done], viewer))
+  if changed != original { return 0 }
+  first = try variations.first_where(varied => match varied.variation {
+    :left_out => true
+    :replaced(action) => "{action}" != "{script[varied.step - 1]}"
+  })
 
-    spec before = longer
-    for at, change in vary(start, earlier).hidden_changes(viewer) {
-      invariant identical(longer, before + extensions(start, earlier, viewer)[..at])
-
-      longer.push(earlier + [change])
-    }
-  }
-
-  longer
-}
-
-// The world that a sequence of changes leads to.
-fn vary<World: System>(start: World, changes: [World.Change]) -> World {
-  claim identical(result, varied(start, changes))
-
-  var world = copy start
-  for change in changes { world.apply(change) }
-
-  world
+  first.step
 }

@@ -1,34 +1,34 @@
-// Why the search misses nothing: it counts the pairs of `sequences_up_to`, and each sequence on
+// Why the search misses nothing: it counts the pairs of `pairs_up_to`, and each pair on
 // offer is among those.
 
 part of telltale
 
-// Whether `found` is `before` once the pairs of these sequences have been added to it.
+// Whether `found` is `before` once these pairs have been added to it.
 spec fn is_record_after<World: System>(
-  found: Search<World.Change>,
-  before: Search<World.Change>,
+  found: Search<World>,
+  before: Search<World>,
   start: World,
-  sequences: [List<World.Change>],
+  pairs: [Pair<World>],
   viewer: World.Viewer,
   script: [World.Action],
 ) -> Bool {
   opaque
 
-  found.counts.tallies(endings_of(start, sequences, viewer, script), before.counts)
+  found.counts.tallies(endings_of(start, pairs, viewer, script), before.counts)
     and identical(
       found.first_leak,
-      before.first_leak else first_leaking(start, sequences, viewer, script),
+      before.first_leak else first_leaking(start, pairs, viewer, script),
     )
 }
 
 // Adding some pairs and then others is the same as adding them all.
 proof fn records_join<World: System>(
-  first: Search<World.Change>,
-  middle: Search<World.Change>,
-  last: Search<World.Change>,
+  first: Search<World>,
+  middle: Search<World>,
+  last: Search<World>,
   start: World,
-  a: [List<World.Change>],
-  b: [List<World.Change>],
+  a: [Pair<World>],
+  b: [Pair<World>],
   viewer: World.Viewer,
   script: [World.Action],
 ) {
@@ -41,8 +41,8 @@ proof fn records_join<World: System>(
 
 proof fn first_leaking_joins<World: System>(
   start: World,
-  a: [List<World.Change>],
-  b: [List<World.Change>],
+  a: [Pair<World>],
+  b: [Pair<World>],
   viewer: World.Viewer,
   script: [World.Action],
 ) {
@@ -59,20 +59,23 @@ proof fn first_leaking_joins<World: System>(
 
 // Whether the changes that were kept, if any, are on offer and leak.
 spec fn keeps_a_leak<World: System>(
-  found: Search<World.Change>,
+  found: Search<World>,
   start: World,
   viewer: World.Viewer,
   script: [World.Action],
 ) -> Bool {
   opaque
 
-  if found.first_leak is some(changes) { is_offered_leak(start, changes, viewer, script, []) }
+  if found.first_leak is some(pair) {
+    pair.is_offered(start, viewer, script)
+      and is_offered_leak(start, pair.changes, viewer, script, pair.variations)
+  }
 }
 
 // Whether a leak is kept exactly if one was counted, and `has_observed` is true to its name. In a
 // pair that's the same, the viewer sees just what she does of `start`.
 spec fn is_sound<World: System>(
-  found: Search<World.Change>,
+  found: Search<World>,
   start: World,
   viewer: World.Viewer,
   script: [World.Action],
@@ -81,115 +84,36 @@ spec fn is_sound<World: System>(
     and found.has_observed == (found.counts.same > 0 and sees_anything(start, viewer, script))
 }
 
-// Once no sequence can be extended, the search may stop.
+// Once no pair can be extended, the search may stop.
 proof fn none_longer<World: System>(
   start: World,
   viewer: World.Viewer,
+  script: [World.Action],
   size: Int,
   max_changes: Int,
 ) {
-  require 1 <= size <= max_changes and sequences_of(start, viewer, size).size == 0
+  require 1 <= size <= max_changes and pairs_of(start, viewer, script, size).size == 0
   decreases max_changes
-  claim sequences_of(start, viewer, max_changes).size == 0
-  claim identical(sequences_up_to(start, viewer, max_changes), sequences_up_to(start, viewer, size))
+  claim pairs_of(start, viewer, script, max_changes).size == 0
+  claim identical(
+    pairs_up_to(start, viewer, script, max_changes),
+    pairs_up_to(start, viewer, script, size),
+  )
 
-  if size < max_changes { none_longer(start, viewer, size, max_changes - 1) }
+  if size < max_changes { none_longer(start, viewer, script, size, max_changes - 1) }
 }
 
-// Each sequence on offer is a shorter one and one more change.
-proof fn is_listed_by_size<World: System>(
-  start: World,
-  changes: [World.Change],
-  viewer: World.Viewer,
-  size: Int,
-) {
-  require is_on_offer(start, changes, viewer) and 0 <= size <= changes.size
-  decreases size
-  claim is_among(changes[..size], sequences_of(start, viewer, size))
-
-  if size > 0 {
-    is_listed_by_size(start, changes, viewer, size - 1)
-    earlier = changes[..size - 1]
-    prove identical(changes[..size], earlier + [changes[size - 1]])
-    is_extended(start, sequences_of(start, viewer, size - 1), earlier, changes[..size], viewer)
-  }
-}
-
-proof fn is_extended<World: System>(
-  start: World,
-  sequences: [List<World.Change>],
-  earlier: [World.Change],
-  changes: [World.Change],
-  viewer: World.Viewer,
-) {
-  require is_among(earlier, sequences) and is_among(changes, extensions(start, earlier, viewer))
-  decreases sequences.size
-  claim is_among(changes, extensions_of_all(start, sequences, viewer))
-
-  if not identical(sequences[sequences.size - 1], earlier) {
-    is_extended(start, sequences[..sequences.size - 1], earlier, changes, viewer)
-  }
-}
-
-proof fn is_listed<World: System>(
-  start: World,
-  changes: [World.Change],
-  viewer: World.Viewer,
-  max_changes: Int,
-) {
-  require is_on_offer(start, changes, viewer) and 1 <= changes.size <= max_changes
-  decreases max_changes
-  claim is_among(changes, sequences_up_to(start, viewer, max_changes))
-
-  if changes.size < max_changes {
-    is_listed(start, changes, viewer, max_changes - 1)
-  } else {
-    is_listed_by_size(start, changes, viewer, max_changes)
-  }
-}
-
-// What holds of every pair that was counted holds of every sequence on offer.
+// What holds of every pair that was counted holds of every pair on offer.
 proof fn none_is_missed<World: System>(
   start: World,
   viewer: World.Viewer,
   script: [World.Action],
   max_changes: Int,
 ) {
-  spec endings = endings_of(start, sequences_up_to(start, viewer, max_changes), viewer, script)
+  spec endings = endings_of(start, pairs_up_to(start, viewer, script, max_changes), viewer, script)
 
   require endings.count_of(none) == 0
 
-  claim all_are_hidden(start, viewer, max_changes)
+  claim all_are_hidden(start, viewer, script, max_changes)
   claim if endings.count_of(:leaked) == 0 { none_leaks(start, viewer, script, max_changes) }
-
-  prove every changes: List<World.Change> {
-    if 1 <= changes.size <= max_changes and is_on_offer(start, changes, viewer) {
-      is_among(ending_of(start, varied(start, changes), viewer, script), endings)
-    }
-  } by {
-    is_listed(start, changes, viewer, max_changes)
-  }
-}
-
-proof fn stays_on_offer<World: System>(
-  start: World,
-  earlier: [World.Change],
-  change: World.Change,
-  viewer: World.Viewer,
-) {
-  require is_on_offer(start, earlier, viewer)
-  require is_among(change, varied(start, earlier).hidden_changes(viewer))
-  claim is_on_offer(start, earlier + [change], viewer)
-}
-
-// Names the sequence that shows that not all of them are hidden.
-proof fn one_is_not_hidden<World: System>(
-  start: World,
-  changes: List<World.Change>,
-  viewer: World.Viewer,
-  script: [World.Action],
-) {
-  require changes.size >= 1 and is_on_offer(start, changes, viewer)
-  require compare(start, varied(start, changes), viewer, script) is :not_hidden
-  claim not all_are_hidden(start, viewer, changes.size)
 }

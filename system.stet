@@ -19,7 +19,7 @@ pub fn Outcome.observation<Reply: Shown, Failure: Observable>(self) -> Observati
 }
 
 // A value of this type is a world: all of the system's state. No member can reach a port that it
-// doesn't provide itself, so a difference between two runs can only come from their worlds.
+// doesn't provide itself, so a difference between two runs can only come from a hidden change.
 //
 // A world's == is only used to notice changes that did nothing. If some part of it has no ==, give
 // it a line for Equal that compares the parts that `apply` can change.
@@ -59,4 +59,13 @@ pub trait System: Copy + Owned + Equal {
 
   // Makes one of the changes that hidden_changes lists for this world.
   apply(edit self, change: Self.Change) uses nothing
+
+  // The ways to vary an action that's hidden from the viewer. It has no `self`, since the list
+  // depends on nothing else. Varying an action that she makes herself gives a false leak.
+  variations(
+    _viewer: Self.Viewer,
+    _action: Self.Action,
+  ) -> List<Variation<Self.Action>> uses nothing {
+    []
+  }
 }

@@ -3,5 +3,5 @@
 
 pub module
 
-part system, errors, variations, run, compare, search, leak, steps, matches, report, describe
-part search_proof, terms, pair_terms, promises
+part system, errors, variations, run, compare, pairs, search, leak, steps, matches, report
+part describe, search_proof, terms, pair_terms, promises

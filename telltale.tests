@@ -13,14 +13,15 @@ test "each change is tried alone, and then after each other" {
 test "a leak that takes two changes is missed by one" {
   start = Lockers { items: [2, 0, 0], flaw: :shared_quota }
   expect search(start, :bo, [:store(:bo)], 1).first_leak is none
-  expect search(start, :bo, [:store(:bo)], each(2, 3)).first_leak == [:add(:ann), :add(:ann)]
+  expect search(start, :bo, [:store(:bo)], each(2, 3)).first_leak?.changes
+    == [:add(:ann), :add(:ann)]
 }
 
 test "two changes that are each discarded can leak together" {
   start = Lockers { items: [1, 0, 0], flaw: :shared_cache, is_total_public: true }
   found = search(start, :bo, [:look(:ann), :look(:bo)], 2)
   expect found.counts == Counts { leaked: 2, discarded: 7, unchanged: 3 }
-  expect found.first_leak == [:remove(:ann), :add(:cy)]
+  expect found.first_leak?.changes == [:remove(:ann), :add(:cy)]
 }
 
 test "a leak keeps just the actions that it needs, and both runs" {

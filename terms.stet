@@ -72,6 +72,16 @@ spec fn sees_anything<World: System>(
   count_seen(start, viewer, script, script.size + 1) > 0
 }
 
+// Whether she observes anything at or after this step.
+spec fn sees_from<World: System>(
+  start: World,
+  viewer: World.Viewer,
+  script: [World.Action],
+  from: Int,
+) -> Bool {
+  any step in from..=script.size { seen_at(start, viewer, script, [], step).size > 0 }
+}
+
 // Whether a Run holds exactly what the viewer observes when its world runs this script.
 spec fn is_record_of<World: System>(
   record: Run<World>,
@@ -281,21 +291,23 @@ spec fn Finding.is_right(
       and @verdict is :inconclusive(:known_not_comparable)
   }
 
-  sequences = sequences_up_to(start, viewer, max_changes)
-  endings = endings_of(start, sequences, viewer, script)
+  pairs = pairs_up_to(start, viewer, script, max_changes)
+  endings = endings_of(start, pairs, viewer, script)
   identical(@viewer, viewer) and @counts.tallies(endings, Counts {}) and match @verdict {
     :leak(leak) => identical(leak.viewer, viewer)
       and identical(leak.original.start, start)
       and leak.is_real()
       and leak.is_reduced()
       and is_subsequence(leak.script, script)
-      and first_leaking(start, sequences, viewer, script) is some(first)
-      and is_subsequence(texts_of(leak.changes), texts_of(first))
+      and first_leaking(start, pairs, viewer, script) is some(first)
+      and is_subsequence(texts_of(leak.changes), texts_of(first.changes))
       and is_on_offer(start, leak.changes, viewer)
+      and every offer in leak.variations { is_listed_for<World>(offer, viewer, leak.script) }
     :no_leak => none_leaks(start, viewer, script, max_changes)
       and @counts.leaked == 0
       and @counts.same > 0
       and sees_anything(start, viewer, script)
+      and has_witness(start, viewer, script, endings)
       and start == start
     :inconclusive(gap) => none_leaks(start, viewer, script, max_changes)
       and @counts.leaked == 0
@@ -303,58 +315,97 @@ spec fn Finding.is_right(
         :no_changes => @counts.same == 0 and @counts.discarded == 0
         :all_discarded => @counts.same == 0 and @counts.discarded > 0
         :nothing_observed => @counts.same > 0 and not sees_anything(start, viewer, script)
-        :not_comparable =>
-          @counts.same > 0 and sees_anything(start, viewer, script) and start != start
+        :nothing_observed_after => @counts.same > 0
+          and sees_anything(start, viewer, script)
+          and not has_witness(start, viewer, script, endings)
+        :not_comparable => @counts.same > 0
+          and sees_anything(start, viewer, script)
+          and has_witness(start, viewer, script, endings)
+          and start != start
         :known_not_comparable => false
       }
   }
 }
 
-// Whether no sequence of up to this many of the changes on offer leaks.
+// Whether a pair was the same, and the viewer observed something once it really differed.
+spec fn has_witness<World: System>(
+  start: World,
+  viewer: World.Viewer,
+  script: [World.Action],
+  endings: [Ending?],
+) -> Bool {
+  any ending in endings {
+    ending is some(:same(step)) and sees_from(start, viewer, script, step)
+  }
+}
+
+// Whether no pair of up to this many of the changes on offer leaks.
 spec fn none_leaks<World: System>(
   start: World,
   viewer: World.Viewer,
   script: [World.Action],
   max_changes: Int,
 ) -> Bool {
-  every changes: List<World.Change> {
-    if 1 <= changes.size <= max_changes and is_on_offer(start, changes, viewer) {
-      not leaks(start, varied(start, changes), viewer, script, [])
+  every pair: Pair<World> {
+    if 1 <= pair.size() <= max_changes and pair.is_offered(start, viewer, script) {
+      not leaks(start, varied(start, pair.changes), viewer, script, pair.variations)
     }
   }
 }
 
-// Whether each sequence of up to this many of the changes on offer leaves alone what the viewer may
-// know. One that alters a fact that's published at the start is let off, since it's discarded.
+// Whether each pair of up to this many of the changes on offer leaves alone what the viewer may
+// know. compare's claims say which are let off, such as one that's discarded by then.
 spec fn all_are_hidden<World: System>(
   start: World,
   viewer: World.Viewer,
+  script: [World.Action],
   max_changes: Int,
 ) -> Bool {
   opaque
 
-  every changes: List<World.Change> {
-    if 1 <= changes.size <= max_changes and is_on_offer(start, changes, viewer) {
-      is_hidden(start, varied(start, changes), viewer)
+  every pair: Pair<World> {
+    if 1 <= pair.size() <= max_changes and pair.is_offered(start, viewer, script) {
+      is_hidden(start, pair, viewer, script)
     }
   }
 }
 
-spec fn is_hidden<World: System>(start: World, changed: World, viewer: World.Viewer) -> Bool {
-  start.may_know(viewer) == changed.may_know(viewer)
-    or start.published(viewer) != changed.published(viewer)
+spec fn is_hidden<World: System>(
+  start: World,
+  pair: Pair<World>,
+  viewer: World.Viewer,
+  script: [World.Action],
+) -> Bool {
+  compare(start, varied(start, pair.changes), viewer, script, pair.variations) is not :not_hidden
 }
 
 spec fn is_known_comparable<World: System>(start: World, viewer: World.Viewer) -> Bool {
   start.may_know(viewer) == start.may_know(viewer)
 }
 
-// Whether all the changes on offer leave what the viewer may know exactly as it was.
-spec fn keep_what_is_known<World: System>(start: World, viewer: World.Viewer) -> Bool {
-  every changes: List<World.Change> {
-    if is_on_offer(start, changes, viewer) {
-      identical(varied(start, changes).may_know(viewer), start.may_know(viewer))
-    }
+// Whether all the changes on offer leave what the viewer may know exactly as it would have been.
+spec fn keep_what_is_known<World: System>(
+  start: World,
+  viewer: World.Viewer,
+  script: [World.Action],
+) -> Bool {
+  every pair: Pair<World> {
+    if pair.is_offered(start, viewer, script) { pair.keeps_what_is_known(start, viewer, script) }
+  }
+}
+
+spec fn Pair.keeps_what_is_known(
+  self,
+  start: World,
+  viewer: World.Viewer,
+  script: [World.Action],
+) -> Bool {
+  changed = varied(start, @changes)
+  every step in 0..=script.size {
+    identical(
+      unchanged_at(start, changed, script, @variations, step).may_know(viewer),
+      world_at(changed, script, @variations, step).may_know(viewer),
+    )
   }
 }
 
@@ -366,6 +417,25 @@ spec fn is_on_offer<World: System>(
   every at, change in changes {
     is_among(change, varied(start, changes[..at]).hidden_changes(viewer))
   }
+}
+
+// Whether each variation is listed for its step's action, and is at a later step than the last.
+spec fn are_listed<World: System>(
+  variations: [VariedStep<World.Action>],
+  viewer: World.Viewer,
+  script: [World.Action],
+) -> Bool {
+  (every offer in variations { is_listed_for<World>(offer, viewer, script) })
+    and every at in 1..variations.size { variations[at - 1].step < variations[at].step }
+}
+
+spec fn is_listed_for<World: System>(
+  offer: VariedStep<World.Action>,
+  viewer: World.Viewer,
+  script: [World.Action],
+) -> Bool {
+  1 <= offer.step <= script.size
+    and is_among(offer.variation, listed_for<World>(viewer, script[offer.step - 1]) else [])
 }
 
 // The world once these changes have been made.

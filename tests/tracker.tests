@@ -1,6 +1,6 @@
 // A tracker that suggests one customer's last search to another, for the tests of variations.
 
-import telltale { Observation, Outcome, System, VariedStep }
+import telltale { Observation, Outcome, System, Variation, VariedStep }
 
 pub type Customer = ann | bo
 
@@ -87,4 +87,15 @@ pub Tracker is System {
 
   fn hidden_changes(self, _viewer: Customer) -> List<Change> { @offers }
   fn apply(edit self, _change: Change) { @notes[0] += 1 }
+
+  // A search for "dogs" can only be repeated, and the others can be left out too.
+  fn variations(viewer: Customer, action: Action) -> List<Variation<Action>> {
+    if action.sender() == viewer { return [] }
+    match action {
+      :search(_, "dogs") => [:replaced(action)]
+      :search(customer, _) => [:left_out, :replaced(:search(customer, "cats"))]
+      :give | :share => [:left_out]
+      :ask(_) | :add_note(_) => []
+    }
+  }
 }
