@@ -95,7 +95,7 @@ spec fn is_another_action<Action: Shown>(offer: VariedStep<Action>, script: [Act
 }
 
 // A pair that's the same has the step from which it really differs.
-type Ending = same(differs_from: Size) | leaked | discarded | unchanged
+type Ending = same(differs_from: Size) | leaked | discarded | unchanged | stopped
 
 // How each of these pairs ends.
 spec fn endings_of<World: System>(
@@ -137,7 +137,7 @@ spec fn earlier_of(a: Size?, b: Size?) -> Size? {
 }
 
 // Whether every pair has an ending, and these are the counts of `before` with each ending added to
-// its own count.
+// its own count. A pair that a NaN stopped has none.
 spec fn Counts.tallies(self, endings: [Ending?], before: Counts) -> Bool {
   endings.count_of(none) == 0
     and @same == before.same + endings.count(ending => ending is some(:same(_)))
@@ -177,6 +177,7 @@ fn ending_of<World: System>(
     }
     :leaked(_) => :leaked
     :discarded(_) => :discarded
-    :not_hidden | :known_not_comparable => none
+    :known_not_comparable => :stopped
+    :not_hidden => none
   }
 }

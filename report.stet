@@ -18,6 +18,7 @@ pub type Gap =
   | nothing_observed_after
   | not_comparable
   | known_not_comparable
+  | variation_not_comparable
 
 // For each viewer, pairs the script's run from `start` with every run that up to `max_changes` of
 // her hidden changes lead to. Those are changes to the data, and variations of the script's
@@ -103,6 +104,7 @@ fn gap_in<World: System>(
   viewer: World.Viewer,
   script: [World.Action],
 ) -> Gap? {
+  if found.has_stopped { return :variation_not_comparable }
   if found.counts.same == 0 {
     return if found.counts.discarded == 0 { :no_changes } else { :all_discarded }
   }

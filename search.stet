@@ -35,6 +35,9 @@ type Search<World: System> {
   // The earliest step from which a pair that was the same really differed.
   differs_from: Size? = none,
 
+  // Whether a pair stopped at a varied step, since what she may know wasn't == to itself there.
+  has_stopped: Bool = false,
+
   // The first pair that leaked. No pair with fewer changes did.
   first_leak: Pair<World>? = none,
 }
@@ -154,7 +157,7 @@ fn try_pairs<World: System>(
           change: describe_changes(pair.changes, pair.variations),
         }
       }
-      :known_not_comparable => panic("check_viewer doesn't search for such a viewer")
+      :known_not_comparable => found.has_stopped = true
     }
   }
 }

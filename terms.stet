@@ -305,12 +305,14 @@ spec fn Finding.is_right(
       and every offer in leak.variations { is_listed_for<World>(offer, viewer, leak.script) }
     :no_leak => none_leaks(start, viewer, script, max_changes)
       and @counts.leaked == 0
+      and endings.count_of(:stopped) == 0
       and @counts.same > 0
       and sees_anything(start, viewer, script)
       and has_witness(start, viewer, script, endings)
       and start == start
     :inconclusive(gap) => none_leaks(start, viewer, script, max_changes)
       and @counts.leaked == 0
+      and (gap is :variation_not_comparable) == (endings.count_of(:stopped) > 0)
       and match gap {
         :no_changes => @counts.same == 0 and @counts.discarded == 0
         :all_discarded => @counts.same == 0 and @counts.discarded > 0
@@ -323,6 +325,7 @@ spec fn Finding.is_right(
           and has_witness(start, viewer, script, endings)
           and start != start
         :known_not_comparable => false
+        :variation_not_comparable => true
       }
   }
 }

@@ -84,12 +84,13 @@ fn reason_for(gap: Gap) -> Text {
 }
 
 test reason_for {
-  :no_changes             => "no hidden change made a different world"
-  :all_discarded          => "every changed world differed in a published fact"
-  :nothing_observed       => "the viewer observed nothing"
-  :nothing_observed_after => "the viewer observed nothing once the runs differed"
-  :not_comparable         => "the world isn't == to itself, so its changes may have done nothing"
-  :known_not_comparable   => "what the viewer may know isn't == to itself, so no pair was run"
+  :no_changes               => "no hidden change made a different world"
+  :all_discarded            => "every changed world differed in a published fact"
+  :nothing_observed         => "the viewer observed nothing"
+  :nothing_observed_after   => "the viewer observed nothing once the runs differed"
+  :not_comparable           => "the world isn't == to itself, so its changes may have done nothing"
+  :known_not_comparable     => "what the viewer may know isn't == to itself, so no pair was run"
+  :variation_not_comparable => "what the viewer may know isn't == to itself at a varied step"
 }
 
 test "require_clean fails with the report, unless it's clean" {

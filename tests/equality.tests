@@ -1,7 +1,7 @@
 // Systems whose values == misjudges. It overlooks a Set's order and a zero's sign, and it says that
 // a NaN differs from itself.
 
-import telltale { Observation, Outcome, System }
+import telltale { Counts, NotHidden, Observation, Outcome, System, Variation }
 
 // The first name of the Set that's pinned shows, and only "b" makes a difference.
 data Shelf { names: Set<Text>, pinned: Text = "" }
@@ -132,4 +132,62 @@ test "a world isn't said to differ from itself in what a viewer may know" {
 test "turning what a viewer may know into a NaN isn't hidden" {
   (original, changed) = (Marks { by_student: [[3], [3]] }, Marks { by_student: [[], [3]] })
   expect telltale.compare(original, changed, 0, [1]) == :not_hidden
+}
+
+// The viewer may know her own dial, and a read gives away 1 over the other. Setting that one can be
+// varied to its negative, and a reset of hers to a NaN.
+data Dials { own: F64 = 0.0, other: F64 = 1.0 }
+type DialAction = set_own(F64) | set_other(F64) | reset_own | read
+
+Dials is System {
+  fn step(edit self, action: DialAction) -> F64 {
+    match action {
+      :set_own(value) => @own = value
+      :set_other(value) => @other = value
+      :reset_own => @own = 0.0
+      :read => return 1.0 / @other
+    }
+
+    0.0
+  }
+
+  fn observe_step(
+    self,
+    _viewer: Text,
+    _action: DialAction,
+    outcome: Outcome<F64, Self.Failure>,
+  ) -> List<Observation> {
+    [outcome.observation()]
+  }
+
+  fn may_know(self, _viewer: Text) -> F64 { @own }
+  fn hidden_changes(self, _viewer: Text) -> List<Int> { [] }
+  fn apply(edit self, _change: Int) {}
+
+  fn variations(_viewer: Text, action: DialAction) -> List<Variation<DialAction>> {
+    match action {
+      :set_other(value) => [:replaced(:set_other(-value))]
+      :reset_own => [:replaced(:set_own(0.0 / 0.0))]
+      :set_own(_) | :read => []
+    }
+  }
+}
+
+test "a variation isn't blamed for a NaN that's there anyway, which is no pass and hides no leak" {
+  script: List<DialAction> = [:set_other(2.0), :set_own(0.0 / 0.0), :set_other(3.0)]
+  finding = telltale.check(Dials {}, ["bo"], script).findings[0]
+  expect finding.verdict is :inconclusive(:variation_not_comparable)
+  expect finding.counts == Counts { same: 1 }
+
+  report = telltale.check(Dials {}, ["bo"], script[..2] + [:read, :set_other(3.0)])
+  expect report.findings[0].verdict is :leak(leak) and leak.script == [:set_other(2.0), :read]
+}
+
+test "a variation that turns what a viewer may know into a NaN isn't hidden" {
+  expect telltale.check(Dials {}, ["bo"], [:reset_own]) fails NotHidden { .. }
+}
+
+test "a replacement that prints as its action does is still run, so a zero's sign can leak" {
+  expect "{DialAction.set_other(-0.0)}" == "{DialAction.set_other(0.0)}"
+  expect telltale.check(Dials {}, ["bo"], [:set_other(0.0), :read]).findings[0].verdict is :leak(_)
 }
