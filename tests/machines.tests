@@ -1,7 +1,7 @@
 // State machines made at random, for the tests against a model. All that they do is in tables.
 
 import random
-import telltale { Observation, Outcome, System }
+import telltale { Observation, Outcome, System, Variation }
 
 pub const action_count = 3
 pub const viewer_count = 3
@@ -33,7 +33,7 @@ pub data Refused {}
 
 pub Machine is System {
   fn step(edit self, action: Int) -> List<Observation> fails Refused {
-    move = @moves[@state][action]
+    move = @moves[@state][action % action_count]
     @state = move.to
     if move.is_refused { fail Refused {} }
     move.reply
@@ -59,6 +59,24 @@ pub Machine is System {
 
   fn apply(edit self, change: Int) {
     @state = @jumps[@state][change] else panic("this change wasn't offered")
+  }
+
+  fn variations(viewer: Int, action: Int) -> List<Variation<Int>> { listed(viewer, action) }
+}
+
+// Actions move alike if they're equal modulo `action_count`, but only those past it have
+// variations.
+pub const varied_action_count = 3 * action_count
+
+pub fn listed(viewer: Int, action: Int) -> List<Variation<Int>> {
+  if action < action_count { return [] }
+  match (action + viewer) % 6 {
+    0 => [:left_out]
+    1 => [:replaced(action + 1), :left_out]
+    2 => [:left_out, :replaced(action + 2)]
+    3 => [:replaced(action)]
+    4 => [:replaced(action + action_count)]
+    else => []
   }
 }
 
