@@ -65,6 +65,18 @@ pub fn compare<World: System>(
 
   claim if identical(original, changed) and variations.size == 0 { result is not :leaked(_) }
 
+  // A pair with no variations gets its own copy of the loop, which doesn't look for them.
+  if variations.is_empty() { return run_in_step(original, changed, viewer, script, []) }
+  run_in_step(original, changed, viewer, script, variations)
+}
+
+inline fn run_in_step<World: System>(
+  original: World,
+  changed: World,
+  viewer: World.Viewer,
+  script: [World.Action],
+  variations: [VariedStep<World.Action>],
+) -> Comparison {
   // This comes before may_know, which can include the published facts.
   if original.published(viewer) != changed.published(viewer) { return :discarded(0) }
   if refusal_of(original, changed, viewer) is some(refusal) { return refusal }
