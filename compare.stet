@@ -27,43 +27,30 @@ pub fn compare<World: System>(
   variations: [VariedStep<World.Action>] = [],
 ) -> Comparison {
   require fit_script(variations, script.size)
+  claim result.is_true_of(original, changed, viewer, script, variations)
+  claim result.misses_nothing(original, changed, viewer, script, variations)
 
   claim if original.published(viewer) == changed.published(viewer)
       and original.may_know(viewer) != changed.may_know(viewer) {
     result is :not_hidden | :known_not_comparable
   }
 
-  // A pair is only refused if nothing has ended it sooner, and no change is blamed for a NaN.
-  claim if result is :not_hidden | :known_not_comparable {
-    any step in 0..=script.size {
-      is_refused_at(result, original, changed, viewer, script, variations, step)
-    }
-  }
-
-  claim if result is :same(_) {
-    agrees_before(original, changed, viewer, script, variations, script.size + 1)
-  }
-
-  claim if result is :same(seen) {
-    seen == count_seen(original, viewer, script, script.size + 1)
-  }
-
-  claim if result is :leaked(step) {
-    first_leaks_at(original, changed, viewer, script, variations, step)
-  }
-
-  claim if result is :discarded(step) {
-    step <= script.size
-      and agrees_before(original, changed, viewer, script, variations, step)
-      and not publishes_same_at(original, changed, viewer, script, variations, step)
-  }
-
-  // No leak is missed, and two copies of one world that run the same script are never said to leak.
-  claim every step in 0..=script.size {
-    if first_leaks_at(original, changed, viewer, script, variations, step) { result is :leaked(_) }
-  }
-
+  // Two copies of one world that run the same script are never said to leak.
   claim if identical(original, changed) and variations.size == 0 { result is not :leaked(_) }
+
+  run_pair(original, changed, viewer, script, variations)
+}
+
+// This is `compare` without its test of the variations, for those that reducing has made.
+fn run_pair<World: System>(
+  original: World,
+  changed: World,
+  viewer: World.Viewer,
+  script: [World.Action],
+  variations: [VariedStep<World.Action>],
+) -> Comparison {
+  claim result.is_true_of(original, changed, viewer, script, variations)
+  claim result.misses_nothing(original, changed, viewer, script, variations)
 
   // A pair with no variations gets its own copy of the loop, which doesn't look for them.
   if variations.is_empty() { return run_in_step(original, changed, viewer, script, []) }
@@ -77,9 +64,15 @@ inline fn run_in_step<World: System>(
   script: [World.Action],
   variations: [VariedStep<World.Action>],
 ) -> Comparison {
+  claim result.is_true_of(original, changed, viewer, script, variations)
+  claim result.misses_nothing(original, changed, viewer, script, variations)
+
   // This comes before may_know, which can include the published facts.
   if original.published(viewer) != changed.published(viewer) { return :discarded(0) }
-  if refusal_of(original, changed, viewer) is some(refusal) { return refusal }
+  if refusal_of(original, changed, viewer) is some(refusal) {
+    prove is_refused_at(refusal, original, changed, viewer, script, variations, 0)
+    return refusal
+  }
 
   at_start = original.observe_world(viewer)
   if at_start != changed.observe_world(viewer) { return :leaked(0) }
@@ -97,9 +90,19 @@ inline fn run_in_step<World: System>(
       none => (advance(edit right, viewer, action), none)
     }
 
+    prove identical(left, world_at(original, script, [], done + 1))
+    prove identical(right, world_at(changed, script, variations, done + 1))
+    prove seen_left == seen_at(original, viewer, script, [], done + 1)
+    prove seen_right == seen_at(changed, viewer, script, variations, done + 1)
+    prove (refusal is none) == is_hidden_at(original, changed, viewer, script, variations, done + 1)
+
     // The step that publishes a fact may also show it, and that's no leak.
     if left.published(viewer) != right.published(viewer) { return :discarded(done + 1) }
-    if refusal is some(reason) { return reason }
+    if refusal is some(reason) {
+      prove is_refused_at(reason, original, changed, viewer, script, variations, done + 1)
+      return reason
+    }
+
     if seen_left != seen_right { return :leaked(done + 1) }
     observations += seen_left.size
   }

@@ -2,7 +2,9 @@
 
 part of telltale
 
-import ./reduce { cut_is_subsequence, is_subsequence, reduce, subsequences_chain, without }
+import ./reduce {
+  cut_is_subsequence, is_subsequence, reduce, subsequence_adds_nothing, subsequences_chain, without,
+}
 
 pub type Leak<World: System> {
   pub readonly viewer: World.Viewer,
@@ -32,11 +34,13 @@ fn reduce_leak<World: System>(
   variations: [VariedStep<World.Action>],
 ) -> Leak<World> {
   proved require is_offered_leak(start, changes, viewer, script, variations)
+  proved require are_listed<World>(variations, viewer, script)
   claim identical(result.original.start, start) and identical(result.viewer, viewer)
   claim result.is_real() and result.is_reduced()
   claim is_subsequence(result.script, script)
   claim is_subsequence(texts_of(result.changes), texts_of(changes))
   claim is_on_offer(start, result.changes, viewer)
+  claim are_listed<World>(result.variations, viewer, result.script)
 
   proof cut_is_subsequence(texts_of(changes), 0, 0)
 
@@ -45,6 +49,7 @@ fn reduce_leak<World: System>(
   loop {
     // What's kept is always on offer and leaks, so it has a match, and the panic can't happen.
     invariant is_offered_leak(start, kept_changes, viewer, kept_script, kept_variations)
+    invariant are_listed<World>(kept_variations, viewer, kept_script)
 
     // Things are only ever left out.
     invariant is_subsequence(kept_script, script)
@@ -59,6 +64,7 @@ fn reduce_leak<World: System>(
 
     needed = reduce(kept_variations, rest => leaks(start, changed, viewer, kept_script, rest))
     if needed.size < kept_variations.size {
+      proof subsequence_adds_nothing(needed, kept_variations)
       kept_variations = needed
       continue
     }
@@ -96,7 +102,7 @@ fn leaks<World: System>(
   script: [World.Action],
   variations: [VariedStep<World.Action>],
 ) -> Bool {
-  compare(original, changed, viewer, script, variations) is :leaked(_)
+  run_pair(original, changed, viewer, script, variations) is :leaked(_)
 }
 
 // Whether these changes, or others that print as they do, can be made and then leak.

@@ -36,8 +36,26 @@ fn offered_matches<World: System>(
 
   var pairs: List<Pair<World>> = [Pair {}]
   for at in 0..wanted.size {
-    pairs = extend_all(start, pairs, viewer, [])
-      .filter(pair => print_alike(pair.changes, wanted[..at + 1]))
+    invariant every pair in pairs {
+      pair.size() == at
+        and pair.is_offered(start, viewer, [])
+        and texts_of(pair.changes) == texts_of(wanted[..at])
+    }
+
+    invariant if is_on_offer(start, wanted, viewer) {
+      is_among(Pair<World> { changes: wanted[..at] }, pairs)
+    }
+
+    longer = extend_all(start, pairs, viewer, [])
+    proof all_extensions_are_offered(pairs, start, viewer, [], at + 1)
+    spec next = Pair<World> { changes: wanted[..at + 1] }
+    prove if is_on_offer(start, wanted, viewer) { is_among(next, longer) } by {
+      prove identical(next.without_last(), Pair<World> { changes: wanted[..at] })
+      follows_by_change(next, start, viewer, [])
+      is_extended(start, pairs, next.without_last(), next, viewer, [])
+    }
+
+    pairs = longer.filter(pair => print_alike(pair.changes, wanted[..at + 1]))
   }
 
   pairs.map(pair => pair.changes)

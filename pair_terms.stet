@@ -7,7 +7,9 @@ spec fn Pair.size(self) -> Int { @changes.size + @variations.size }
 
 // Whether a pair's changes are all on offer for this viewer, with at most one at each step.
 spec fn Pair.is_offered(self, start: World, viewer: World.Viewer, script: [World.Action]) -> Bool {
-  is_on_offer(start, @changes, viewer) and are_listed<World>(@variations, viewer, script)
+  is_on_offer(start, @changes, viewer)
+    and are_listed<World>(@variations, viewer, script)
+    and every at in 1..@variations.size { @variations[at - 1].step < @variations[at].step }
 }
 
 // Every pair of 1 to `max_changes` changes on offer, those with the fewest first.
@@ -52,14 +54,19 @@ spec fn extensions<World: System>(
   opaque
 
   if earlier.variations.last() is some(last) {
-    return offers
-      .filter(offer => offer.step > last.step)
-      .map(offer => earlier.with_variation(offer))
+    return earlier.followed_by_each(later_than(last.step, offers))
   }
 
   changes = offers_of(varied(start, earlier.changes), viewer) else []
-  changes.map(change => earlier.with_change(change))
-    + offers.map(offer => earlier.with_variation(offer))
+  changes.map(change => earlier.with_change(change)) + earlier.followed_by_each(offers)
+}
+
+spec fn later_than<Action>(step: Int, offers: [VariedStep<Action>]) -> List<VariedStep<Action>> {
+  offers.filter(offer => offer.step > step)
+}
+
+spec fn Pair.followed_by_each(self, offers: [VariedStep<World.Action>]) -> List<Pair<World>> {
+  offers.map(offer => @with_variation(offer))
 }
 
 // A proof's lists have no limit, but a Pair's are code's, which never get this long.
@@ -126,6 +133,14 @@ spec fn first_leaking<World: System>(
 
 // The earliest step from which one of the pairs that are the same really differs.
 spec fn earliest_difference(endings: [Ending?]) -> Size? {
+  claim if result is some(step) {
+    any ending in endings { ending == :same(step) }
+  }
+
+  claim every ending in endings {
+    if ending is some(:same(step)) { result is some(earliest) and earliest <= step }
+  }
+
   last = endings.last() else return none
   others = earliest_difference(endings[..endings.size - 1])
   if last is some(:same(step)) { earlier_of(others, step) } else { others }

@@ -69,6 +69,8 @@ fn with_each_variation<World: System>(
   earlier: Pair<World>,
   offers: [VariedStep<World.Action>],
 ) -> List<Pair<World>> {
+  claim identical(result, earlier.followed_by_each(offers))
+
   offers.map(offer => Pair<World> {
     changes: earlier.changes,
     variations: earlier.variations + [offer],

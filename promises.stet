@@ -62,6 +62,19 @@ proof fn no_leak_means_compared<World: System>(
 ) {
   require finding.is_right(start, viewer, script, max_changes) and finding.verdict is :no_leak
   claim was_compared(start, viewer, script, max_changes)
+
+  pairs = pairs_up_to(start, viewer, script, max_changes)
+  endings = endings_of(start, pairs, viewer, script)
+  prove has_witness(start, viewer, script, endings)
+  found = endings.find_where(
+    ending => ending is some(:same(from)) and sees_from(start, viewer, script, from)
+  )
+  if found is some(at) and endings[at] is some(:same(step)) {
+    (changed, variations) = (varied(start, pairs[at].changes), pairs[at].variations)
+    prove ending_of(start, changed, viewer, script, variations) == :same(step)
+    prove differs_by(start, changed, script, variations, step)
+    prove agrees_before(start, changed, viewer, script, variations, script.size + 1)
+  }
 }
 
 // A leak's script ends at the step that leaks, so no published fact differs anywhere in its runs.
@@ -77,7 +90,7 @@ pub proof fn leak_ends_its_script<World: System>(leak: Leak<World>) {
     changed,
     viewer,
     without(script, script.size - 1, script.size),
-    [],
+    without_step(leak.variations, script.size),
   ) returns _ {
     leak.step == script.size
   }
@@ -86,29 +99,67 @@ pub proof fn leak_ends_its_script<World: System>(leak: Leak<World>) {
   if leak.step < script.size {
     shorter = script[..script.size - 1]
     prove identical(without(script, script.size - 1, script.size), shorter)
-    earlier_steps_stay(original, viewer, script, leak.step)
-    earlier_steps_stay(changed, viewer, script, leak.step)
-    prove first_leaks_at(original, changed, viewer, shorter, [], leak.step)
+    fewer = without_step(leak.variations, script.size)
+    prove every step in 1..script.size {
+      identical(listed_at(fewer, step), listed_at(leak.variations, step))
+    } by {
+      earlier_variation_stays(leak.variations, script.size, step)
+    }
+
+    earlier_steps_stay(original, viewer, script, [], [], leak.step)
+    earlier_steps_stay(changed, viewer, script, leak.variations, fewer, leak.step)
+    prove every step in 0..=leak.step {
+      is_hidden_at(original, changed, viewer, shorter, fewer, step)
+        == is_hidden_at(original, changed, viewer, script, leak.variations, step)
+    }
+
+    prove first_leaks_at(original, changed, viewer, shorter, fewer, leak.step)
   }
 }
 
-// Leaving out the last action changes none of the steps before it.
+proof fn earlier_variation_stays<Action>(
+  variations: [VariedStep<Action>],
+  dropped: Int,
+  step: Int,
+) {
+  require 0 < step < dropped
+  decreases variations.size
+  claim identical(listed_at(without_step(variations, dropped), step), listed_at(variations, step))
+
+  if variations.size > 0 {
+    earlier_variation_stays(variations[..variations.size - 1], dropped, step)
+  }
+}
+
+// Dropping the last step changes none of those before it.
 proof fn earlier_steps_stay<World: System>(
   start: World,
   viewer: World.Viewer,
   script: [World.Action],
+  variations: [VariedStep<World.Action>],
+  fewer: [VariedStep<World.Action>],
   step: Int,
 ) {
   spec shorter = script[..script.size - 1]
 
   require 0 <= step < script.size
+  require every earlier in 1..script.size {
+    identical(listed_at(fewer, earlier), listed_at(variations, earlier))
+  }
+
   decreases step
 
   claim every earlier in 0..=step {
-    identical(world_at(start, shorter, [], earlier), world_at(start, script, [], earlier))
-      and seen_at(start, viewer, shorter, [], earlier)
-        == seen_at(start, viewer, script, [], earlier)
+    identical(
+      world_at(start, shorter, fewer, earlier),
+      world_at(start, script, variations, earlier),
+    )
+      and seen_at(start, viewer, shorter, fewer, earlier)
+        == seen_at(start, viewer, script, variations, earlier)
   }
 
-  if step > 0 { earlier_steps_stay(start, viewer, script, step - 1) }
+  if step > 0 {
+    earlier_steps_stay(start, viewer, script, variations, fewer, step - 1)
+    prove identical(action_at(shorter, fewer, step), action_at(script, variations, step))
+  }
 }

@@ -121,3 +121,19 @@ pub proof fn cut_is_subsequence<T: Exact>(items: [T], from: Int, end: Int) {
   last = items.size - 1
   cut_is_subsequence(items[..last], min(from, last), min(end, last))
 }
+
+pub proof fn subsequence_adds_nothing<T: Exact>(short: [T], long: [T]) {
+  require is_subsequence(short, long)
+  decreases long.size
+  claim every item in short {
+    any other in long { identical(other, item) }
+  }
+
+  if short.size == 0 { return }
+  long_rest = long[..long.size - 1]
+  if is_subsequence(short, long_rest) {
+    subsequence_adds_nothing(short, long_rest)
+  } else {
+    subsequence_adds_nothing(short[..short.size - 1], long_rest)
+  }
+}

@@ -78,7 +78,13 @@ fn check_viewer<World: System>(
   }
 
   found = search(start, viewer, script, max_changes)
+  spec endings = endings_of(start, pairs_up_to(start, viewer, script, max_changes), viewer, script)
   proof none_is_missed(start, viewer, script, max_changes)
+  proof if found.counts.same > 0 { earliest_is_the_witness(start, viewer, script, endings) }
+  prove found.counts.tallies(endings, Counts {})
+    and found.differs_from == earliest_difference(endings)
+  prove found.has_stopped == (endings.count_of(:stopped) > 0)
+  prove if found.has_observed { sees_from(start, viewer, script, 0) }
   Finding { viewer, counts: found.counts, verdict: verdict_of(found, start, viewer, script) }
 }
 

@@ -58,6 +58,7 @@ fn search<World: System>(
   claim if succeeds { is_sound(result, start, viewer, script) }
   claim if succeeds { keeps_a_leak(result, start, viewer, script) }
   claim if fails { not all_are_hidden(start, viewer, script, max_changes) }
+  claim if fails { not keep_what_is_known(start, viewer, script) }
 
   offers = offered_variations<World>(viewer, script)
 
@@ -71,7 +72,7 @@ fn search<World: System>(
     invariant is_record_after(found, Search {}, start, tried, viewer, script)
     invariant identical(shorter, pairs_of(start, viewer, script, size - 1))
     invariant every earlier in shorter {
-      earlier.size() == size - 1 and earlier.is_offered(start, viewer, script)
+      earlier.size() < size and earlier.is_offered(start, viewer, script)
     }
 
     invariant 1 <= size <= max_changes
@@ -89,7 +90,8 @@ fn search<World: System>(
 
       spec middle = found
       added = extend(start, earlier, viewer, offers)
-      try_pairs(edit found, start, added, viewer, script)
+      proof extensions_are_offered(earlier, start, viewer, script)
+      try_pairs(edit found, start, added, viewer, script, proof_only(max_changes))
       proof records_join(before, middle, found, start, longer, added, viewer, script)
     }
 
@@ -97,6 +99,8 @@ fn search<World: System>(
     proof records_join(Search {}, before, found, start, tried, latest, viewer, script)
 
     if size == max_changes { return found }
+
+    proof all_extensions_are_offered(shorter, start, viewer, script, size)
 
     // A pair that was discarded is extended too, since another change may restore its facts.
     shorter = extend_all(start, shorter, viewer, offers)
@@ -116,16 +120,15 @@ fn try_pairs<World: System>(
   pairs: [Pair<World>],
   viewer: World.Viewer,
   script: [World.Action],
+  max_changes: ProofOnly<Int>,
 ) fails NotHidden {
-  proved require every pair in pairs { pair.is_offered(start, viewer, script) }
+  proved require are_offered(pairs, start, viewer, script, max_changes)
   claim if succeeds {
     is_record_after(found, old found, start, pairs, viewer, script)
   }
 
-  claim if fails {
-    any pair in pairs { not is_hidden(start, pair, viewer, script) }
-  }
-
+  claim if fails { not all_are_hidden(start, viewer, script, max_changes) }
+  claim if fails { not keep_what_is_known(start, viewer, script) }
   claim if is_sound(old found, start, viewer, script) { is_sound(found, start, viewer, script) }
   claim if keeps_a_leak(old found, start, viewer, script) {
     keeps_a_leak(found, start, viewer, script)
@@ -152,6 +155,7 @@ fn try_pairs<World: System>(
       }
       :discarded(_) => found.counts.discarded += 1
       :not_hidden => {
+        proof one_is_not_hidden(pair, start, viewer, script, max_changes)
         fail NotHidden {
           viewer: "{viewer}",
           change: describe_changes(pair.changes, pair.variations),

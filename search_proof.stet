@@ -15,6 +15,12 @@ spec fn is_record_after<World: System>(
   opaque
 
   found.counts.tallies(endings_of(start, pairs, viewer, script), before.counts)
+    and found.differs_from == earlier_of(
+      before.differs_from,
+      earliest_difference(endings_of(start, pairs, viewer, script)),
+    )
+    and found.has_stopped
+      == (before.has_stopped or endings_of(start, pairs, viewer, script).count_of(:stopped) > 0)
     and identical(
       found.first_leak,
       before.first_leak else first_leaking(start, pairs, viewer, script),
@@ -36,7 +42,17 @@ proof fn records_join<World: System>(
   require is_record_after(last, middle, start, b, viewer, script)
   claim is_record_after(last, first, start, a + b, viewer, script)
 
+  (of_a, of_b) = (endings_of(start, a, viewer, script), endings_of(start, b, viewer, script))
+  prove identical(endings_of(start, a + b, viewer, script), of_a + of_b)
   first_leaking_joins(start, a, b, viewer, script)
+  differences_join(of_a, of_b)
+}
+
+proof fn differences_join(a: [Ending?], b: [Ending?]) {
+  decreases b.size
+  claim earliest_difference(a + b) == earlier_of(earliest_difference(a), earliest_difference(b))
+
+  if b.size > 0 { differences_join(a, b[..b.size - 1]) }
 }
 
 proof fn first_leaking_joins<World: System>(
@@ -112,8 +128,50 @@ proof fn none_is_missed<World: System>(
 ) {
   spec endings = endings_of(start, pairs_up_to(start, viewer, script, max_changes), viewer, script)
 
-  require endings.count_of(none) == 0
+  require endings.count_of(none) == 0 and script.size <= most_items
 
   claim all_are_hidden(start, viewer, script, max_changes)
   claim if endings.count_of(:leaked) == 0 { none_leaks(start, viewer, script, max_changes) }
+
+  prove every pair: Pair<World> {
+    if 1 <= pair.size() <= max_changes and pair.is_offered(start, viewer, script) {
+      is_among(pair.ending(start, viewer, script), endings)
+    }
+  } by {
+    is_listed(pair, start, viewer, script, max_changes)
+  }
+}
+
+// Names the pair that shows that not all of them are hidden.
+proof fn one_is_not_hidden<World: System>(
+  pair: Pair<World>,
+  start: World,
+  viewer: World.Viewer,
+  script: [World.Action],
+  max_changes: Int,
+) {
+  require 1 <= pair.size() <= max_changes and pair.is_offered(start, viewer, script)
+  require compare(start, varied(start, pair.changes), viewer, script, pair.variations)
+    is :not_hidden
+  claim not all_are_hidden(start, viewer, script, max_changes)
+  claim not keep_what_is_known(start, viewer, script)
+
+  changed = varied(start, pair.changes)
+  prove every step in 0..=script.size {
+    if is_refused_at(:not_hidden, start, changed, viewer, script, pair.variations, step) {
+      pair.alters_what_is_known(start, viewer, script, step)
+    }
+  }
+}
+
+// The earliest step from which a pair differs settles whether she observed anything after any.
+proof fn earliest_is_the_witness<World: System>(
+  start: World,
+  viewer: World.Viewer,
+  script: [World.Action],
+  endings: [Ending?],
+) {
+  require endings.count(ending => ending is some(:same(_))) > 0
+  claim earliest_difference(endings) is some(step)
+    and has_witness(start, viewer, script, endings) == sees_from(start, viewer, script, step)
 }

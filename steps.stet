@@ -10,8 +10,16 @@ fn reduce_steps<World: System>(
   script: [World.Action],
   variations: [VariedStep<World.Action>],
 ) -> (List<World.Action>, List<VariedStep<World.Action>>) {
+  proved require leaks(original, changed, viewer, script, variations)
+  proved require are_listed<World>(variations, viewer, script)
+  claim leaks(original, changed, viewer, result.0, result.1)
+  claim needs_every_step(original, changed, viewer, result.0, result.1)
+  claim is_subsequence(result.0, script)
+  claim are_listed<World>(result.1, viewer, result.0) and result.1.size <= variations.size
+
   // With nothing to renumber, each try makes one list and not two.
   if variations.is_empty() {
+    prove identical(variations, [])
     return (reduce(script, actions => leaks(original, changed, viewer, actions, [])), [])
   }
 
@@ -20,10 +28,45 @@ fn reduce_steps<World: System>(
     leaks(original, changed, viewer, actions_of(script, steps), renumber(variations, steps))
   })
 
-  (actions_of(script, kept), renumber(variations, kept))
+  (actions, moved) = (actions_of(script, kept), renumber(variations, kept))
+  proof kept_steps_rise(kept, all_steps)
+  proof actions_are_subsequence(actions, script, kept)
+  proof renumbered_stay_listed<World>(variations, viewer, script, actions, kept)
+  prove if kept.size == script.size {
+    identical(actions, script) and identical(moved, variations)
+  } by {
+    all_steps_keep_numbers(variations, kept)
+  }
+
+  prove every at in 0..kept.size {
+    identical(renumbered(variations, without(kept, at, at + 1)), without_step(moved, at + 1))
+  } by {
+    renumbering_drops_a_step(variations, kept, at)
+  }
+
+  prove every at in 0..kept.size {
+    if actions_of(script, without(kept, at, at + 1)) returns fewer {
+      identical(fewer, actions[..at] + actions[at + 1..])
+    }
+  } by {
+    if actions_of(script, without(kept, at, at + 1)) returns rest {
+      dropping_drops_its_action(actions, rest, script, kept, at)
+    }
+  }
+
+  prove every at in 0..kept.size {
+    every step in without(kept, at, at + 1) { 1 <= step <= script.size }
+  }
+
+  prove every at in 0..kept.size { actions_of(script, without(kept, at, at + 1)) returns _ }
+  prove every at in 0..kept.size { renumber(variations, without(kept, at, at + 1)) returns _ }
+  (actions, moved)
 }
 
 fn actions_of<Action: Copy + Owned>(script: [Action], steps: [Int]) -> List<Action> {
+  require every step in steps { 1 <= step <= script.size }
+  claim are_actions_of(result, script, steps)
+
   steps.map(step => script[step - 1])
 }
 
@@ -32,8 +75,12 @@ fn renumber<Action: Copy + Owned>(
   variations: [VariedStep<Action>],
   steps: [Int],
 ) -> List<VariedStep<Action>> {
+  claim identical(result, renumbered(variations, steps))
+
   var kept = List<VariedStep<Action>>()
-  for varied in variations {
+  for done, varied in variations {
+    invariant identical(kept, renumbered(variations[..done], steps))
+
     if steps.find(varied.step) is some(at) { kept.push(VariedStep { ..varied, step: at + 1 }) }
   }
 

@@ -4,4 +4,4 @@
 pub module
 
 part system, errors, variations, run, compare, pairs, search, leak, steps, matches, report
-part describe, search_proof, terms, pair_terms, promises
+part describe, search_proof, pairs_proof, steps_proof, terms, pair_terms, promises

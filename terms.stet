@@ -6,8 +6,17 @@ part of telltale
 
 // The first variation that's listed for this step.
 spec fn listed_at<Action>(variations: [VariedStep<Action>], step: Int) -> Variation<Action>? {
-  at = variations.find_where(varied => varied.step == step) else return none
-  variations[at].variation
+  spec at = variations.find_where(offer => offer.step == step)
+
+  claim if at is some(first) {
+    identical(result, some(variations[first].variation))
+  } else {
+    result is none
+  }
+
+  last = variations.last() else return none
+  if listed_at(variations[..variations.size - 1], step) is some(first) { return first }
+  if last.step == step { last.variation } else { none }
 }
 
 // The action that a run takes at a step, if it takes one.
@@ -32,9 +41,7 @@ spec fn world_at<World: System>(
   step: Int,
 ) -> World {
   if step <= 0 or step > script.size { return start }
-  before = world_at(start, script, variations, step - 1)
-  action = action_at(script, variations, step) else return before
-  world_after(before, action)
+  world_after(world_at(start, script, variations, step - 1), action_at(script, variations, step))
 }
 
 // What the viewer observes at a step.
@@ -47,8 +54,7 @@ spec fn seen_at<World: System>(
 ) -> List<Observation> {
   if step <= 0 or step > script.size { return start.observe_world(viewer) }
   before = world_at(start, script, variations, step - 1)
-  action = action_at(script, variations, step) else return before.observe_world(viewer)
-  seen_after(before, viewer, action)
+  seen_after(before, viewer, action_at(script, variations, step))
 }
 
 // How many observations the viewer makes before this step.
@@ -79,6 +85,8 @@ spec fn sees_from<World: System>(
   script: [World.Action],
   from: Int,
 ) -> Bool {
+  opaque
+
   any step in from..=script.size { seen_at(start, viewer, script, [], step).size > 0 }
 }
 
@@ -142,9 +150,10 @@ spec fn is_hidden_at<World: System>(
   variations: [VariedStep<World.Action>],
   step: Int,
 ) -> Bool {
-  (step > 0 and listed_at(variations, step) is none)
-    or unchanged_at(a, b, script, variations, step).may_know(viewer)
-      == world_at(b, script, variations, step).may_know(viewer)
+  if step <= 0 or step > script.size { return a.may_know(viewer) == b.may_know(viewer) }
+  if listed_at(variations, step) is none { return true }
+  before = world_at(b, script, variations, step - 1)
+  leave_the_same_known(before, viewer, script[step - 1], action_at(script, variations, step))
 }
 
 // Whether each step before this one has the same observations and published facts, and no change
@@ -208,10 +217,47 @@ spec fn is_refused_at<World: System>(
     }
 }
 
+// Whether a pair really ends in this way.
+spec fn Comparison.is_true_of<World: System>(
+  self,
+  a: World,
+  b: World,
+  viewer: World.Viewer,
+  script: [World.Action],
+  variations: [VariedStep<World.Action>],
+) -> Bool {
+  match self {
+    :same(seen) => agrees_before(a, b, viewer, script, variations, script.size + 1)
+      and seen == count_seen(a, viewer, script, script.size + 1)
+    :leaked(step) => first_leaks_at(a, b, viewer, script, variations, step)
+    :discarded(step) => step <= script.size
+      and agrees_before(a, b, viewer, script, variations, step)
+      and not publishes_same_at(a, b, viewer, script, variations, step)
+    :not_hidden | :known_not_comparable => any step in 0..=script.size {
+      is_refused_at(self, a, b, viewer, script, variations, step)
+    }
+  }
+}
+
+// Whether this is said of every pair that leaks, or has a change that isn't hidden.
+spec fn Comparison.misses_nothing<World: System>(
+  self,
+  a: World,
+  b: World,
+  viewer: World.Viewer,
+  script: [World.Action],
+  variations: [VariedStep<World.Action>],
+) -> Bool {
+  every step in 0..=script.size {
+    (if first_leaks_at(a, b, viewer, script, variations, step) { self is :leaked(_) })
+      and if is_refused_at(:not_hidden, a, b, viewer, script, variations, step) {
+        self is :not_hidden
+      }
+  }
+}
+
 // Whether a Leak's fields all tell the truth about its two worlds.
 spec fn Leak.is_real(self) -> Bool {
-  opaque
-
   first_leaks_at(@original.start, @changed.start, @viewer, @script, @variations, @step)
     and identical(@changed.start, varied(@original.start, @changes))
     and is_record_of(@original, @viewer, @script, [])
@@ -302,7 +348,7 @@ spec fn Finding.is_right(
       and first_leaking(start, pairs, viewer, script) is some(first)
       and is_subsequence(texts_of(leak.changes), texts_of(first.changes))
       and is_on_offer(start, leak.changes, viewer)
-      and every offer in leak.variations { is_listed_for<World>(offer, viewer, leak.script) }
+      and are_listed<World>(leak.variations, viewer, leak.script)
     :no_leak => none_leaks(start, viewer, script, max_changes)
       and @counts.leaked == 0
       and endings.count_of(:stopped) == 0
@@ -337,6 +383,8 @@ spec fn has_witness<World: System>(
   script: [World.Action],
   endings: [Ending?],
 ) -> Bool {
+  opaque
+
   any ending in endings {
     ending is some(:same(step)) and sees_from(start, viewer, script, step)
   }
@@ -349,9 +397,11 @@ spec fn none_leaks<World: System>(
   script: [World.Action],
   max_changes: Int,
 ) -> Bool {
+  opaque
+
   every pair: Pair<World> {
     if 1 <= pair.size() <= max_changes and pair.is_offered(start, viewer, script) {
-      not leaks(start, varied(start, pair.changes), viewer, script, pair.variations)
+      pair.ending(start, viewer, script) is some(ending) and ending != :leaked
     }
   }
 }
@@ -393,23 +443,26 @@ spec fn keep_what_is_known<World: System>(
   script: [World.Action],
 ) -> Bool {
   every pair: Pair<World> {
-    if pair.is_offered(start, viewer, script) { pair.keeps_what_is_known(start, viewer, script) }
+    if pair.is_offered(start, viewer, script) {
+      every step in 0..=script.size { not pair.alters_what_is_known(start, viewer, script, step) }
+    }
   }
 }
 
-spec fn Pair.keeps_what_is_known(
+spec fn Pair.alters_what_is_known(
   self,
   start: World,
   viewer: World.Viewer,
   script: [World.Action],
+  step: Int,
 ) -> Bool {
+  opaque
+
   changed = varied(start, @changes)
-  every step in 0..=script.size {
-    identical(
-      unchanged_at(start, changed, script, @variations, step).may_know(viewer),
-      world_at(changed, script, @variations, step).may_know(viewer),
-    )
-  }
+  not identical(
+    unchanged_at(start, changed, script, @variations, step).may_know(viewer),
+    world_at(changed, script, @variations, step).may_know(viewer),
+  )
 }
 
 spec fn is_on_offer<World: System>(
@@ -422,14 +475,13 @@ spec fn is_on_offer<World: System>(
   }
 }
 
-// Whether each variation is listed for its step's action, and is at a later step than the last.
+// Whether each variation is listed for its step's action.
 spec fn are_listed<World: System>(
   variations: [VariedStep<World.Action>],
   viewer: World.Viewer,
   script: [World.Action],
 ) -> Bool {
-  (every offer in variations { is_listed_for<World>(offer, viewer, script) })
-    and every at in 1..variations.size { variations[at - 1].step < variations[at].step }
+  every offer in variations { is_listed_for<World>(offer, viewer, script) }
 }
 
 spec fn is_listed_for<World: System>(
@@ -456,9 +508,11 @@ spec fn is_among<T: Exact>(item: T, items: [T]) -> Bool {
   any other in items { identical(other, item) }
 }
 
-// These are ordinary functions, since a spec function can't edit a world. No code calls them.
+// These are ordinary functions, since a spec function can't edit a world. No code calls them. A
+// step that's left out takes no action.
 
-fn world_after<World: System>(before: World, action: World.Action) -> World {
+fn world_after<World: System>(before: World, taken: World.Action?) -> World {
+  action = taken else return before
   var world = copy before
   _ = world.step(action) catch _ { return world }
   world
@@ -467,8 +521,9 @@ fn world_after<World: System>(before: World, action: World.Action) -> World {
 fn seen_after<World: System>(
   before: World,
   viewer: World.Viewer,
-  action: World.Action,
+  taken: World.Action?,
 ) -> List<Observation> {
+  action = taken else return before.observe_world(viewer)
   var world = copy before
   reply = world.step(action) catch failure {
     return world.observe_step(viewer, action, :failed(failure)) + world.observe_world(viewer)
@@ -481,4 +536,13 @@ fn world_with<World: System>(before: World, change: World.Change) -> World {
   var world = copy before
   world.apply(change)
   world
+}
+
+fn leave_the_same_known<World: System>(
+  before: World,
+  viewer: World.Viewer,
+  written: World.Action,
+  taken: World.Action?,
+) -> Bool {
+  world_after(before, written).may_know(viewer) == world_after(before, taken).may_know(viewer)
 }

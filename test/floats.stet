@@ -2,7 +2,7 @@
 // folder's programs give it. This one has the claims proved at a system of floats too, where ==
 // says that 0.0 is -0.0, and that a NaN isn't itself.
 
-import telltale { Observation, Outcome, System }
+import telltale { Observation, Outcome, System, Variation }
 
 data Floats { known: F64, hidden: F64, offers: List<F64> }
 
@@ -25,6 +25,10 @@ Floats is System {
   fn apply(edit self, change: F64) {
     if @offers.pop() is some(last) { @known = last }
     @hidden = change
+  }
+
+  fn variations(viewer: F64, action: F64) -> List<Variation<F64>> {
+    if action == viewer { [] } else { [:left_out, :replaced(-action)] }
   }
 }
 
