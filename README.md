@@ -1,5 +1,5 @@
 # telltale
-Finds out what one customer of your system can tell about another's data. It runs your system twice with only hidden data changed, and compares the replies, errors and counts that a viewer gets. If they differ, it returns the two runs, cut down to the actions that matter, and the hidden change that showed through.
+Finds out what one customer of your system can tell about another's data or actions. It runs your system twice with only what's hidden changed, and compares the replies, errors and counts that a viewer gets. If they differ, it returns the two runs, cut down to the actions that matter, and the hidden change that showed through.
 
 Add it to a Stet project with `stet add PATH/TO/THIS/FOLDER acme/telltale`, where `acme` is any scope that you like. It needs no grants.
 
@@ -73,10 +73,75 @@ A *world* is a value that holds all of your system's state, and its type has a l
 | `observe_world(viewer)` | Optional. Lists what she can see at any time. It's read at the start and after each step. |
 | `may_know(viewer)` | Returns everything in the world that she may know, as any type that has `==`. That overlooks a Map's or a Set's order and a zero's sign, and never holds of a NaN. So return a list if she may know the order, and a float's `bits()`. |
 | `published(viewer)` | Optional. Lists the facts that she's told on purpose, as texts. It's read at the start and after each step. |
-| `hidden_changes(viewer)` | Lists the ways to vary what's hidden from her in this world. |
+| `hidden_changes(viewer)` | Lists the ways to vary the data that's hidden from her in this world. |
 | `apply(change)` | Makes one of those changes. |
+| `variations(viewer, action)` | Optional. Lists the ways to vary an action that's hidden from her. It has no `self`, since the list depends on nothing else. |
 
-The members can't reach the outside world, so each run repeats exactly. If your system uses ports, keep their providers in the world. A world needs `==` too, and you can write your own if a part of it has none, or may be a NaN. tests/ports.tests shows both, and how to vary what another customer is going to send.
+The members can't reach the outside world, so each run repeats exactly. If your system uses ports, keep their providers in the world. A world needs `==` too, and you can write your own if a part of it has none, or may be a NaN. tests/ports.tests shows both.
+
+## Varying what others do
+Caches, rate limits and suggestions can give away what another customer did. So list an action's *variations*, each `:left_out` or `:replaced(action)`. This tracker suggests anyone's last search.
+
+```stet
+import acme/telltale { Observation, Outcome, System, Variation }
+
+type Customer = ann | bo
+type Request = search(Customer, Text) | suggest(Customer)
+type Tracker { last_search: Text = "" }
+
+Tracker is System {
+  fn step(edit self, request: Request) -> Text {
+    :search(_, word) = request else return @last_search
+    @last_search = word
+    "ok"
+  }
+
+  fn observe_step(
+    self,
+    viewer: Customer,
+    request: Request,
+    outcome: Outcome<Text, Self.Failure>,
+  ) -> List<Observation> {
+    match request {
+      :search(sender, _) | :suggest(sender) if sender == viewer => [outcome.observation()]
+      else => []
+    }
+  }
+
+  // Only other customers' searches are varied.
+  fn variations(viewer: Customer, request: Request) -> List<Variation<Request>> {
+    match request {
+      :search(sender, _) if sender != viewer => [:left_out, :replaced(:search(sender, "cats"))]
+      else => []
+    }
+  }
+
+  // This world has nothing that she may know, and no data to change.
+  fn may_know(self, _viewer: Customer) -> Int { 0 }
+  fn hidden_changes(self, _viewer: Customer) -> List<Int> { [] }
+  fn apply(edit self, _change: Int) {}
+}
+
+fn main() {
+  script: List<Request> = [:search(:ann, "pay"), :search(:ann, "layoffs"), :suggest(:bo)]
+  Console.print("{telltale.check(Tracker {}, [Customer.bo], script)}")
+}
+```
+```text
+bo: LEAK at step 2 (pairs: 2 same, 6 leaked, 0 discarded, 0 unchanged)
+  hidden change: leaving out step 1
+  0. at the start
+  1. search(ann, "layoffs")
+       varied:   left out
+  2. suggest(bo)
+       original: reply "layoffs"
+       changed:  reply ""
+```
+**Varying an action that the viewer herself makes gives a false leak.** She sees that her own reply is missing or different, and the package can't tell whose action it was. So look at the sender, as above.
+
+The original world runs your script as written. The changed world gets its data changes at the start, and runs each variation at its action's step. Where an action is left out, the step keeps its number, nothing happens, and the viewer gets only `observe_world`.
+
+A variation has to be hidden. From the changed world just before its step, your action and the variation have to lead to the same `may_know`. That isn't asked if the pair leaked before that step, or is discarded at or before it.
 
 ## Observing errors
 If your step fails with std's `error.Error`, `outcome.observation()` is one `:error` that holds just what a client is sent:
@@ -102,15 +167,19 @@ If it `fails error.Error | Busy`, the pattern is `:failed(error.Error(e))`. A di
 If code of yours calls `observation()` and is generic in the failure, it has to ask for `F: telltale.Observable` in place of `F: Shown`. Every type that prints meets that.
 
 ## What you get
-`check(start, viewers, script, max_changes = 2)` pairs `start` with each world that up to `max_changes` hidden changes lead to. So n changes make about n × n pairs for each viewer. It fails with `NotHidden` if a change alters what the viewer may know. Otherwise its report has a finding for each viewer, with one of three verdicts:
+`check(start, viewers, script, max_changes = 2)` pairs the run from `start` with each run that up to `max_changes` hidden changes lead to. A data change is one, and so is a variation at one step. Each set of variations, with at most one at a step, is tried once with each sequence of data changes that the limit allows. So n changes make up to about n × n pairs for each viewer. Those with fewer changes come first. Ties go change by change, with data changes before variations, which go by step and then as you list them.
 
-- `:leak(leak)` has the `changes`, the reduced `script`, the first `step` at which the observations differ, and the `original` and `changed` runs. Step 0 is the start, and step n is the reduced script's nth action.
-- `:no_leak` means that no pair leaked, and that at least one was really compared to the end.
-- `:inconclusive(gap)` means that no change did anything, every changed world was discarded, the viewer observed nothing, or either the world or what she may know isn't `==` to itself.
+It fails with `NotHidden` if a change alters what the viewer may know. Otherwise its report has a finding for each viewer, with one of three verdicts:
 
-A finding also has `counts` of the pairs that were `same`, `leaked`, `discarded` and `unchanged`. A pair is discarded at the first step where a published fact differs, unless it has leaked before then. So a broad fact can hide a leak, and it's best to publish no more than you mean to. A pair is unchanged if its changes did nothing, or undid each other.
+- `:leak(leak)` has the data `changes`, the reduced `script`, its `variations`, the first `step` at which the observations differ, and the `original` and `changed` runs. Step 0 is the start, and step n is the reduced script's nth action.
+- `:no_leak` means that no pair leaked, and that at least one was the same to the end, with something observed at or after the step where it really differs.
+- `:inconclusive(gap)` means that no change did anything, every changed world was discarded, the viewer observed nothing, or nothing once the runs differed, or either the world or what she may know isn't `==` to itself.
 
-`compare(original, changed, viewer, script)` runs one pair of your own, such as a leak that you've mended. `run(start, viewer, script)` records what a viewer sees of one world.
+A finding also has `counts` of the pairs that were `same`, `leaked`, `discarded` and `unchanged`. A pair is discarded at the first step where a published fact differs, unless it has leaked before then. So a broad fact can hide a leak, and it's best to publish no more than you mean to.
+
+A pair *really differs* from the start if its worlds aren't `==`, and otherwise from the first action that's left out, or replaced by one that prints differently. It's unchanged if it looks the same and never really differs. If your action at a varied step would leave a NaN in what she may know, the pair stops there, and is in none of the counts.
+
+`compare(original, changed, viewer, script, variations = [])` runs one pair of your own, such as a leak that you've mended. `run(start, viewer, script, variations = [])` records what a viewer sees of one world. Give them a leak's `variations`, or your own in any order, as in `[VariedStep { step: 1, variation: :left_out }]`. They panic if one isn't at a step of the script, or two share a step.
 
 A clean report covers only your script, your changes and what you observe. It says nothing of timing, and changed worlds are compared with `start` and not with each other.
 
@@ -118,20 +187,22 @@ A clean report covers only your script, your changes and what you observe. It sa
 These are proved for a system of which the prover knows nothing but that its `==` is exact, and for the one in test/floats.stet, whose `==` isn't. Maps, Sets and an `==` of your own are only tested. The proofs cover the calls that return or fail, and suppose that your own members return, and don't panic or run forever.
 
 **A leak**
-- Its two worlds start equal in `may_know`, and the second is the first with the reported changes made.
+- Its two worlds start equal in `may_know`, and the second is the first with the reported data changes made.
+- Each of its variations is one that you list for that viewer and that step's action, and is hidden from her in the reduced run.
 - Its step is the first at which the viewer's observations differ, and its script ends there. No published fact differs in its runs, which hold exactly what she observes.
-- Its actions are from your script, in their order. Its changes print as some of the first leaking pair's do, in their order, and each is the very one that's on offer when its turn comes.
-- Leaving out any one of its actions loses the leak. So does leaving out any one change, unless a later one is then no longer on offer.
+- Its actions are from your script, in their order. Its data changes print as some of the first leaking pair's do, in their order, and each is the very one that's on offer when its turn comes.
+- Dropping any one step, along with its variation, loses the leak. So does dropping any one variation, or any one data change, unless a later one is then no longer on offer.
 
 **A check**
 - If a viewer's `may_know` isn't `==` to itself in `start`, her verdict is inconclusive and her counts are 0. What follows on failing, counts and verdicts is about the other viewers.
-- It fails with `NotHidden` exactly if, for some viewer, up to `max_changes` offered changes alter `may_know` and leave the facts that are published at the start alone.
-- Otherwise it has a finding for each viewer, in order. Each sequence of up to `max_changes` offered changes is counted once, as same, leaked, discarded or unchanged, by what `compare` says of it and whether its world is `==` to `start`.
-- The verdict is a leak exactly if one of those sequences leaks. Otherwise it's `:no_leak` exactly if a pair was the same, the viewer observed something, and `start` is `==` to itself. An inconclusive verdict names the gap that applies.
-- A report is clean exactly if it has viewers and all have `:no_leak`, and `require_clean` fails unless it is. So in a clean report, each viewer observed something, and a really different world looked the same to her at every step.
+- It fails with `NotHidden` exactly if, for some viewer, `compare` calls a pair of up to `max_changes` offered changes not hidden.
+- Otherwise it has a finding for each viewer, in order. Each pair of up to `max_changes` offered changes is counted once, as same, leaked, discarded or unchanged, by what `compare` says of it and whether it really differs. One that a NaN stopped isn't counted.
+- The verdict is a leak exactly if one of those pairs leaks. Otherwise it's `:no_leak` exactly if a pair was the same, the viewer observed something once that pair really differed, no pair was stopped, and `start` is `==` to itself. An inconclusive verdict names the gap that applies.
+- A report is clean exactly if it has viewers and all have `:no_leak`, and `require_clean` fails unless it is. So in a clean report, some pair looked the same to each viewer at every step, though she observed something once it differed.
 
 **One pair**
-- `compare` never calls a pair the same or leaked unless it starts equal in `may_know`, and it misses no leak. It calls a pair not hidden only if it really differs in `may_know`.
+- `compare` never calls a pair the same or leaked unless it starts equal in `may_know` and each variation that it ran was hidden, and it misses no such leak.
+- It calls a pair not hidden exactly if its data or a variation alters a `may_know` that would have been `==` to itself, the pair hasn't ended sooner, and no published fact differs at that step.
 - It discards a pair only at the first step where a published fact differs, with no leak before it. It calls a pair the same only if nothing differed, and then counts the viewer's observations rightly.
 
 The proofs stop at what you supply. They can't tell whether `may_know`, your observations and your changes describe your system, or whether a change that makes a different world varies anything that matters. Nor do they say that a check ends, or how long it takes.
@@ -139,7 +210,8 @@ The proofs stop at what you supply. They can't tell whether `may_know`, your obs
 ## What's only tested
 - The printed report, and which viewer and changes a `NotHidden` names.
 - `Outcome.observation` and `error_observation`. tests/sent.tests tries them on drawn standard errors.
-- The defaults: `max_changes = 2`, and no facts or observations for the optional members.
-- A check of 2,550 pairs, and the reducing of a script of 100,000 actions, in test/large.stet. Reducing takes about n × n steps if n actions have to stay, or can only go one at a time, and it can take more if they only go in one order.
+- That a leak's variations are in the order of their steps, and are some of the first leaking pair's.
+- The defaults: `max_changes = 2`, and no facts, observations or variations for the optional members.
+- A check of 2,550 pairs, and the reducing of a script of 100,000 actions, in test/large.stet. test/large_varied.stet does both with variations, for 125,752 pairs. Reducing takes about n × n steps if n actions have to stay, or can only go one at a time, and it can take more if they only go in one order.
 
-tests/model.tests also compares `check` and `compare` with a plain model on random state machines, in case a claim shares a mistake with the code.
+tests/model.tests and tests/varied_model.tests also compare `check` and `compare` with plain models on random state machines, in case a claim shares a mistake with the code.

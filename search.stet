@@ -16,8 +16,8 @@ pub data Counts {
   unchanged: Size = 0,
 }
 
-// A mistake in the System: hidden_changes offered a change to something that may_know includes,
-// or variations did.
+// A mistake in the System: hidden_changes or variations offered a change to something that may_know
+// includes.
 pub data NotHidden { viewer: Text, change: Text }
 
 NotHidden is Shown {

@@ -1,5 +1,5 @@
-// Runs a system twice with only hidden data changed, and reports any difference that's visible to a
-// viewer who shouldn't be able to tell.
+// Runs a system twice with only hidden data or actions changed, and reports any difference that's
+// visible to a viewer who shouldn't be able to tell.
 
 pub module
 
