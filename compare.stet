@@ -90,6 +90,7 @@ inline fn run_in_step<World: System>(
       none => (advance(edit right, viewer, action), none)
     }
 
+    // The step that was just taken is the one that the terms describe.
     prove identical(left, world_at(original, script, [], done + 1))
     prove identical(right, world_at(changed, script, variations, done + 1))
     prove seen_left == seen_at(original, viewer, script, [], done + 1)

@@ -50,7 +50,6 @@ fn offered_matches<World: System>(
     proof all_extensions_are_offered(pairs, start, viewer, [], at + 1)
     spec next = Pair<World> { changes: wanted[..at + 1] }
     prove if is_on_offer(start, wanted, viewer) { is_among(next, longer) } by {
-      prove identical(next.without_last(), Pair<World> { changes: wanted[..at] })
       follows_by_change(next, start, viewer, [])
       is_extended(start, pairs, next.without_last(), next, viewer, [])
     }

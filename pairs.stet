@@ -17,6 +17,7 @@ fn offered_variations<World: System>(
 
   var offers = List<VariedStep<World.Action>>()
   for done, action in script {
+    // The order is kept, since it settles which leak is reported.
     invariant identical(offers, variations_of<World>(viewer, script[..done]))
 
     listed = World.variations(viewer, action)

@@ -57,31 +57,6 @@ proof fn extensions_are_offered<World: System>(
   )
 
   variations_are_listed<World>(viewer, script)
-  prove every offer in offers {
-    if earlier.variations.size == 0
-        or offer.step > earlier.variations[earlier.variations.size - 1].step {
-      earlier.with_variation(offer).is_offered(start, viewer, script)
-    }
-  }
-
-  if offers_of(varied(start, earlier.changes), viewer) is some(changes) {
-    prove every change in changes {
-      earlier.with_change(change).is_offered(start, viewer, script)
-    } by {
-      stays_on_offer(start, earlier.changes, change, viewer)
-    }
-  }
-}
-
-proof fn stays_on_offer<World: System>(
-  start: World,
-  earlier: [World.Change],
-  change: World.Change,
-  viewer: World.Viewer,
-) {
-  require is_on_offer(start, earlier, viewer)
-  require is_among(change, varied(start, earlier).hidden_changes(viewer))
-  claim is_on_offer(start, earlier + [change], viewer)
 }
 
 proof fn all_extensions_are_offered<World: System>(
@@ -167,15 +142,6 @@ proof fn follows_by_change<World: System>(
   require pair.variations.size == 0 and pair.changes.size > 0
   require is_on_offer(start, pair.changes, viewer)
   claim is_among(pair, extensions(start, pair.without_last(), viewer, offers))
-
-  (earlier, last) = (pair.without_last(), pair.changes[pair.changes.size - 1])
-  prove identical(pair.changes, earlier.changes + [last])
-  prove identical(pair, earlier.with_change(last))
-  changes = offers_of(varied(start, earlier.changes), viewer) else []
-  prove is_among(last, changes)
-  if changes.find_where(change => identical(change, last)) is some(at) {
-    prove identical(extensions(start, earlier, viewer, offers)[at], pair)
-  }
 }
 
 proof fn follows_by_variation<World: System>(
@@ -193,21 +159,6 @@ proof fn follows_by_variation<World: System>(
 
   (earlier, last) = (pair.without_last(), pair.variations[count - 1])
   prove identical(pair.variations, earlier.variations + [last])
-  prove identical(pair, earlier.with_variation(last))
-  if count == 1 {
-    is_among_followers(earlier, last, offers)
-  } else {
-    is_among_followers(earlier, last, later_than(pair.variations[count - 2].step, offers))
-  }
-}
-
-proof fn is_among_followers<World: System>(
-  earlier: Pair<World>,
-  offer: VariedStep<World.Action>,
-  offers: [VariedStep<World.Action>],
-) {
-  require is_among(offer, offers)
-  claim is_among(earlier.with_variation(offer), earlier.followed_by_each(offers))
 }
 
 proof fn is_extended<World: System>(

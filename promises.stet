@@ -65,14 +65,11 @@ proof fn no_leak_means_compared<World: System>(
 
   pairs = pairs_up_to(start, viewer, script, max_changes)
   endings = endings_of(start, pairs, viewer, script)
-  prove has_witness(start, viewer, script, endings)
   found = endings.find_where(
     ending => ending is some(:same(from)) and sees_from(start, viewer, script, from)
   )
   if found is some(at) and endings[at] is some(:same(step)) {
     (changed, variations) = (varied(start, pairs[at].changes), pairs[at].variations)
-    prove ending_of(start, changed, viewer, script, variations) == :same(step)
-    prove differs_by(start, changed, script, variations, step)
     prove agrees_before(start, changed, viewer, script, variations, script.size + 1)
   }
 }
@@ -160,6 +157,5 @@ proof fn earlier_steps_stay<World: System>(
 
   if step > 0 {
     earlier_steps_stay(start, viewer, script, variations, fewer, step - 1)
-    prove identical(action_at(shorter, fewer, step), action_at(script, variations, step))
   }
 }

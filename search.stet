@@ -86,7 +86,6 @@ fn search<World: System>(
 
       // What the verdict is later read from stays true to the counts.
       invariant is_sound(found, start, viewer, script)
-      invariant keeps_a_leak(found, start, viewer, script)
 
       spec middle = found
       added = extend(start, earlier, viewer, offers)

@@ -155,13 +155,6 @@ proof fn one_is_not_hidden<World: System>(
     is :not_hidden
   claim not all_are_hidden(start, viewer, script, max_changes)
   claim not keep_what_is_known(start, viewer, script)
-
-  changed = varied(start, pair.changes)
-  prove every step in 0..=script.size {
-    if is_refused_at(:not_hidden, start, changed, viewer, script, pair.variations, step) {
-      pair.alters_what_is_known(start, viewer, script, step)
-    }
-  }
 }
 
 // The earliest step from which a pair differs settles whether she observed anything after any.

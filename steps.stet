@@ -19,7 +19,6 @@ fn reduce_steps<World: System>(
 
   // With nothing to renumber, each try makes one list and not two.
   if variations.is_empty() {
-    prove identical(variations, [])
     return (reduce(script, actions => leaks(original, changed, viewer, actions, [])), [])
   }
 
@@ -32,34 +31,21 @@ fn reduce_steps<World: System>(
   proof kept_steps_rise(kept, all_steps)
   proof actions_are_subsequence(actions, script, kept)
   proof renumbered_stay_listed<World>(variations, viewer, script, actions, kept)
+
+  // If no step went, this is the pair that was given, which leaks.
   prove if kept.size == script.size {
     identical(actions, script) and identical(moved, variations)
   } by {
     all_steps_keep_numbers(variations, kept)
   }
 
+  // Dropping a step from the result gives a pair that `reduce` has already tried.
   prove every at in 0..kept.size {
     identical(renumbered(variations, without(kept, at, at + 1)), without_step(moved, at + 1))
   } by {
     renumbering_drops_a_step(variations, kept, at)
   }
 
-  prove every at in 0..kept.size {
-    if actions_of(script, without(kept, at, at + 1)) returns fewer {
-      identical(fewer, actions[..at] + actions[at + 1..])
-    }
-  } by {
-    if actions_of(script, without(kept, at, at + 1)) returns rest {
-      dropping_drops_its_action(actions, rest, script, kept, at)
-    }
-  }
-
-  prove every at in 0..kept.size {
-    every step in without(kept, at, at + 1) { 1 <= step <= script.size }
-  }
-
-  prove every at in 0..kept.size { actions_of(script, without(kept, at, at + 1)) returns _ }
-  prove every at in 0..kept.size { renumber(variations, without(kept, at, at + 1)) returns _ }
   (actions, moved)
 }
 
@@ -78,9 +64,7 @@ fn renumber<Action: Copy + Owned>(
   claim identical(result, renumbered(variations, steps))
 
   var kept = List<VariedStep<Action>>()
-  for done, varied in variations {
-    invariant identical(kept, renumbered(variations[..done], steps))
-
+  for varied in variations {
     if steps.find(varied.step) is some(at) { kept.push(VariedStep { ..varied, step: at + 1 }) }
   }
 

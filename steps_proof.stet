@@ -54,18 +54,6 @@ proof fn actions_are_subsequence<Action>(actions: [Action], script: [Action], st
   }
 }
 
-proof fn dropping_drops_its_action<Action>(
-  actions: [Action],
-  fewer: [Action],
-  script: [Action],
-  steps: [Int],
-  at: Int,
-) {
-  require 0 <= at < steps.size and are_actions_of(actions, script, steps)
-  require are_actions_of(fewer, script, steps[..at] + steps[at + 1..])
-  claim identical(fewer, actions[..at] + actions[at + 1..])
-}
-
 // A variation stays with its action.
 proof fn renumbered_stay_listed<World: System>(
   variations: [VariedStep<World.Action>],
@@ -120,13 +108,5 @@ proof fn later_steps_move_up(steps: [Int], at: Int, wanted: Int) {
     after is some(moved) and moved == if place < at { place } else { place - 1 }
   } else {
     after is none
-  }
-
-  if before is some(place) and place != at {
-    prove rest[if place < at { place } else { place - 1 }] == wanted
-  }
-
-  if after is some(moved) {
-    prove steps[if moved < at { moved } else { moved + 1 }] == wanted
   }
 }
