@@ -1,10 +1,10 @@
 # Notes
 
 ## Open questions about the spec
-- **What becomes of a pair if what the viewer may know only holds a NaN by a varied step?** No change
-  is to be blamed, but nor can the variation be shown to be hidden, as rule 10 asks of a leak. So the
-  pair stops there and is in none of the counts. Her other pairs still run and their leaks are
-  reported. Without one, her verdict is inconclusive and says why, which is all that rule 11 gets.
+- **Does a viewer get "no leak" if all of her pairs are set aside?** They don't count against her,
+  "however many there are", but nothing was compared, so rule 6 keeps her verdict inconclusive. The
+  same goes if the rest are all discarded or unchanged. Its gap is the one that the rest would have
+  alone, since a new kind of gap would break code that matches them all (rule 13).
 
 ## Rules that must always hold
 1. The two worlds that I'm shown start out the same in everything that the viewer may know.
@@ -20,9 +20,14 @@
 9. A reply, and a failure of any other type, is observed as it prints.
 10. The two runs of a leak differ only by changes that I offered for that viewer, and each is hidden
     from her, even after reducing.
-11. If a variation shows in what she observes before any published fact differs, I'm told.
+11. If a variation shows in what she observes before any published fact differs, I'm told, unless
+    I asked for pairs to be set aside and its pair isn't hidden by that step.
 12. A system that lists no variations needs no code for them. They don't slow its check, or show in
     its report.
+13. Unless I ask for pairs to be set aside, my code needs no change for that, and I get the same
+    report or failure, no slower.
+14. A pair that's set aside is never reported as a leak, and never keeps me from being told of
+    another pair's leak.
 
 ## Other rules
 - A pair that leaks before a published fact differs is a leak, as a sealed bid is if it shows before
@@ -33,10 +38,14 @@
   script as written.
 - A "hidden" change that alters what the viewer may know fails the check, which names the change. If
   it also alters a fact that's published at the start, the pair is just discarded.
+- If I ask, a pair that would fail the check is set aside and counted apart. More changes are still
+  added to it, and the viewer's verdict is what her other pairs make it.
 - At a varied step, a published fact that differs comes first, then a variation that isn't hidden,
   and then a leak. One that only stops being hidden in a shorter pair doesn't fail the check, and
   reducing keeps what hides it.
 - A change that turns what the viewer may know into a NaN isn't hidden.
+- If my own action at a varied step leaves a NaN in what she may know, the pair stops there. It's in
+  no count, and is never set aside. Her verdict is inconclusive unless another pair leaks.
 - A replacement that prints as my action does is still run, and may leak.
 - If the world isn't `==` to itself, as when it holds a NaN, the verdict is inconclusive where it would
   have been "no leak", and leaks are still reported. If the NaN is in what a viewer may know at the
