@@ -47,7 +47,8 @@ table explain(gap: Gap) -> Str {
 
 Counts is Shown {
   fn text(self) -> Text {
-    "pairs: {@same} same, {@leaked} leaked, {@discarded} discarded, {@unchanged} unchanged"
+    aside = if @set_aside > 0 { ", {@set_aside} set aside" } else { "" }
+    "pairs: {@same} same, {@leaked} leaked, {@discarded} discarded, {@unchanged} unchanged{aside}"
   }
 }
 

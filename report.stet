@@ -22,12 +22,13 @@ pub type Gap =
 
 // For each viewer, pairs the script's run from `start` with every run that up to `max_changes` of
 // her hidden changes lead to. Those are changes to the data, and variations of the script's
-// actions.
+// actions. A pair that turns out not to be hidden fails the check, or is set aside if you ask.
 pub fn check<World: System>(
   start: World,
   viewers: [World.Viewer],
   script: [World.Action],
   max_changes: MaxChanges = 2,
+  when_not_hidden: WhenNotHidden = :fail_check,
 ) -> Report<World> fails NotHidden {
   // It fails exactly if some changes on offer alter what a viewer may know, where == can tell.
   claim succeeds == every viewer in viewers {
@@ -43,7 +44,7 @@ pub fn check<World: System>(
 
   var findings = List<Finding<World>>()
   for viewer in viewers {
-    findings.push(check_viewer(start, viewer, script, max_changes))
+    findings.push(check_viewer(start, viewer, script, max_changes, when_not_hidden))
   }
 
   Report { findings }
@@ -62,6 +63,7 @@ fn check_viewer<World: System>(
   viewer: World.Viewer,
   script: [World.Action],
   max_changes: MaxChanges,
+  when_not_hidden: WhenNotHidden,
 ) -> Finding<World> fails NotHidden {
   claim succeeds
     == (not is_known_comparable(start, viewer)
@@ -77,7 +79,7 @@ fn check_viewer<World: System>(
     return Finding { viewer, counts: Counts {}, verdict: :inconclusive(:known_not_comparable) }
   }
 
-  found = search(start, viewer, script, max_changes)
+  found = search(start, viewer, script, max_changes, when_not_hidden)
   spec endings = endings_of(start, pairs_up_to(start, viewer, script, max_changes), viewer, script)
   proof none_is_missed(start, viewer, script, max_changes)
   proof if found.counts.same > 0 { earliest_is_the_witness(start, viewer, script, endings) }

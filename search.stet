@@ -5,6 +5,9 @@ part of telltale
 // The most hidden changes to combine in one pair. With n on offer, 2 runs about n * n pairs.
 pub type MaxChanges = Int where it >= 1
 
+// What a check does with a pair whose data or variation alters what the viewer may know.
+pub type WhenNotHidden = fail_check | set_aside
+
 // How many pairs ended in each way.
 pub data Counts {
   same: Size = 0,
@@ -14,6 +17,9 @@ pub data Counts {
   // Pairs that never really differed: their worlds started equal, and their actions printed alike.
   // That they look the same shows nothing.
   unchanged: Size = 0,
+
+  // Pairs that weren't hidden, in a check that was asked to go on. They have no say in the verdict.
+  set_aside: Size = 0,
 }
 
 // A mistake in the System: hidden_changes or variations offered a change to something that may_know
@@ -48,6 +54,7 @@ fn search<World: System>(
   viewer: World.Viewer,
   script: [World.Action],
   max_changes: MaxChanges,
+  when_not_hidden: WhenNotHidden,
 ) -> Search<World> fails NotHidden {
   spec pairs = pairs_up_to(start, viewer, script, max_changes)
 
@@ -90,7 +97,7 @@ fn search<World: System>(
       spec middle = found
       added = extend(start, earlier, viewer, offers)
       proof extensions_are_offered(earlier, start, viewer, script)
-      try_pairs(edit found, start, added, viewer, script, proof_only(max_changes))
+      try_pairs(edit found, start, added, viewer, script, when_not_hidden, proof_only(max_changes))
       proof records_join(before, middle, found, start, longer, added, viewer, script)
     }
 
@@ -101,7 +108,8 @@ fn search<World: System>(
 
     proof all_extensions_are_offered(shorter, start, viewer, script, size)
 
-    // A pair that was discarded is extended too, since another change may restore its facts.
+    // A pair that was discarded or set aside is extended too, since another change may restore its
+    // facts, or what the viewer may know.
     shorter = extend_all(start, shorter, viewer, offers)
     if shorter.is_empty() {
       proof none_longer(start, viewer, script, size, max_changes)
@@ -119,6 +127,7 @@ fn try_pairs<World: System>(
   pairs: [Pair<World>],
   viewer: World.Viewer,
   script: [World.Action],
+  when_not_hidden: WhenNotHidden,
   max_changes: ProofOnly<Int>,
 ) fails NotHidden {
   proved require are_offered(pairs, start, viewer, script, max_changes)
@@ -153,6 +162,7 @@ fn try_pairs<World: System>(
         if found.first_leak is none { found.first_leak = pair }
       }
       :discarded(_) => found.counts.discarded += 1
+      :not_hidden if when_not_hidden is :set_aside => found.counts.set_aside += 1
       :not_hidden => {
         proof one_is_not_hidden(pair, start, viewer, script, max_changes)
         fail NotHidden {

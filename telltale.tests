@@ -3,23 +3,24 @@ import ./tests/tracker { Tracker, cats, left_out, two_searches }
 
 test "each change is tried alone, and then after each other" {
   start = Lockers { items: [1, 0, 0] }
-  expect search(start, :bo, [:look(:bo)], 1).counts == Counts { same: 3 }
+  expect search(start, :bo, [:look(:bo)], 1, :fail_check).counts == Counts { same: 3 }
 
   // Three changes are on offer after add(ann), two after remove(ann), and four after add(cy). One
   // of each undoes the first.
-  expect search(start, :bo, [:look(:bo)], 2).counts == Counts { same: 3 + 6, unchanged: 3 }
+  expect search(start, :bo, [:look(:bo)], 2, :fail_check).counts
+    == Counts { same: 3 + 6, unchanged: 3 }
 }
 
 test "a leak that takes two changes is missed by one" {
   start = Lockers { items: [2, 0, 0], flaw: :shared_quota }
-  expect search(start, :bo, [:store(:bo)], 1).first_leak is none
-  expect search(start, :bo, [:store(:bo)], each(2, 3)).first_leak?.changes
+  expect search(start, :bo, [:store(:bo)], 1, :fail_check).first_leak is none
+  expect search(start, :bo, [:store(:bo)], each(2, 3), :fail_check).first_leak?.changes
     == [:add(:ann), :add(:ann)]
 }
 
 test "two changes that are each discarded can leak together" {
   start = Lockers { items: [1, 0, 0], flaw: :shared_cache, is_total_public: true }
-  found = search(start, :bo, [:look(:ann), :look(:bo)], 2)
+  found = search(start, :bo, [:look(:ann), :look(:bo)], 2, :fail_check)
   expect found.counts == Counts { leaked: 2, discarded: 7, unchanged: 3 }
   expect found.first_leak?.changes == [:remove(:ann), :add(:cy)]
 }

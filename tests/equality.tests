@@ -187,6 +187,13 @@ test "a variation that turns what a viewer may know into a NaN isn't hidden" {
   expect telltale.check(Dials {}, ["bo"], [:reset_own]) fails NotHidden { .. }
 }
 
+test "a pair that makes a NaN can be set aside, but one that a NaN stops can't" {
+  script: List<DialAction> = [:reset_own, :set_other(2.0), :set_own(0.0 / 0.0), :set_other(3.0)]
+  finding = telltale.check(Dials {}, ["bo"], script, 1, :set_aside).findings[0]
+  expect finding.verdict is :inconclusive(:variation_not_comparable)
+  expect finding.counts == Counts { same: 1, set_aside: 1 }
+}
+
 test "a replacement that prints as its action does is still run, so a zero's sign can leak" {
   expect "{DialAction.set_other(-0.0)}" == "{DialAction.set_other(0.0)}"
   expect telltale.check(Dials {}, ["bo"], [:set_other(0.0), :read]).findings[0].verdict is :leak(_)

@@ -6,7 +6,9 @@ pub type Customer = ann | bo
 
 // Ann's gifts go to Bo. If she shares, he gets a copy of each of her notes.
 pub type Action = search(Customer, Text) | ask(Customer) | add_note(Customer) | give | share
-pub type Change = extra_note
+
+// The extra note is Ann's.
+pub type Change = extra_note | add_to_bo(Int)
 
 // Asking is answered with the last word, or with it only if it's "cats" and Ann has a note.
 pub type Flaw = last_word | cats_with_note
@@ -86,7 +88,13 @@ pub Tracker is System {
   }
 
   fn hidden_changes(self, _viewer: Customer) -> List<Change> { @offers }
-  fn apply(edit self, _change: Change) { @notes[0] += 1 }
+
+  fn apply(edit self, change: Change) {
+    match change {
+      :extra_note => @notes[0] += 1
+      :add_to_bo(count) => @notes[1] += count
+    }
+  }
 
   // A search for "dogs" can only be repeated, and the others can be left out too.
   fn variations(viewer: Customer, action: Action) -> List<Variation<Action>> {

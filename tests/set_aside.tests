@@ -1,0 +1,73 @@
+// Checks that are asked to set aside the pairs that aren't hidden.
+
+import telltale { Counts, NotHidden, Report }
+import ./tracker { Action, Customer, Tracker, left_out, mended }
+
+fn check_bo(start: Tracker, script: [Action], max_changes: Int = 2) -> Report<Tracker> {
+  telltale.check(start, [Customer.bo], script, max_changes, when_not_hidden: :set_aside)
+}
+
+const with_gift: List<Action> = [:search(:ann, "layoffs"), :give, :ask(:bo)]
+
+test "pairs that are set aside are counted apart, and the report can be clean" {
+  report = check_bo(mended, with_gift)
+  expect report.is_clean()
+  expect "{report}"
+    == "bo: no leak (pairs: 2 same, 0 leaked, 0 discarded, 0 unchanged, 3 set aside)"
+
+  single = check_bo(mended, with_gift, 1).findings[0]
+  expect single.verdict is :no_leak and single.counts == Counts { same: 2, set_aside: 1 }
+}
+
+test "a pair that isn't hidden fails a check that doesn't ask, and is refused by itself" {
+  expect telltale.check(mended, [Customer.bo], with_gift) fails NotHidden {
+    viewer: "bo",
+    change: "leaving out step 2",
+  }
+
+  expect telltale.compare(mended, mended, :bo, with_gift, [left_out(2)]) == :not_hidden
+}
+
+// Expects the leak of Ann's search, and returns the counts.
+fn counts_with_leak(script: [Action]) -> Counts {
+  finding = check_bo(Tracker {}, script).findings[0]
+  :leak(leak) = finding.verdict else panic("the leak was missed")
+  expect leak.script == [:search(:ann, "layoffs"), :ask(:bo)]
+  expect leak.variations == [left_out(1)] and leak.step == 2
+  finding.counts
+}
+
+test "a leak is found after a pair has been set aside" {
+  expect counts_with_leak([:give, :search(:ann, "layoffs"), :ask(:bo)])
+    == Counts { leaked: 2, set_aside: 3 }
+}
+
+test "a pair that leaks before it stops being hidden isn't set aside" {
+  expect counts_with_leak([:search(:ann, "layoffs"), :ask(:bo), :give])
+    == Counts { leaked: 4, set_aside: 1 }
+}
+
+test "a pair that differs in a published fact is discarded, and not set aside" {
+  start = Tracker { ..mended, is_count_published: true }
+  report = telltale.check(start, [Customer.bo], with_gift, 2, each(:fail_check, :set_aside))
+  expect "{report}" == "bo: no leak (pairs: 2 same, 0 leaked, 3 discarded, 0 unchanged)"
+}
+
+test "data changes are judged together, even if the first alone was set aside" {
+  start = Tracker { ..mended, offers: [:extra_note, :add_to_bo(1), :add_to_bo(-1)] }
+  finding = check_bo(start, [:ask(:bo)]).findings[0]
+  expect finding.verdict is :no_leak
+  expect finding.counts == Counts { same: 2, unchanged: 2, set_aside: 8 }
+}
+
+test "setting every pair aside isn't a pass" {
+  report = check_bo(mended, [:ask(:bo), :give, :ask(:bo)])
+  expect report.findings[0].verdict is :inconclusive(:no_changes) and not report.is_clean()
+  expect report.findings[0].counts == Counts { set_aside: 1 }
+}
+
+test "what's only observed after a change that's set aside doesn't make a pass" {
+  finding = check_bo(mended, [:give, :ask(:bo), :search(:ann, "layoffs")]).findings[0]
+  expect finding.verdict is :inconclusive(:nothing_observed_after)
+  expect finding.counts == Counts { same: 2, set_aside: 3 }
+}
