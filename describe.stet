@@ -30,8 +30,18 @@ Finding<World> is Shown {
     match @verdict {
       :no_leak => "{@viewer}: no leak ({@counts})"
       :leak(leak) => "{@viewer}: LEAK at step {leak.step} ({@counts})\n{leak}"
-      :inconclusive(gap) => "{@viewer}: inconclusive, since {explain(gap)} ({@counts})"
+      :inconclusive(gap) =>
+        "{@viewer}: inconclusive, since {explain_with(gap, @counts)} ({@counts})"
     }
+  }
+}
+
+// A gap only describes the pairs that weren't set aside, so its words mustn't cover the others.
+fn explain_with(gap: Gap, counts: Counts) -> Text {
+  match (gap, counts.set_aside > 0) {
+    (:no_changes, true) => "every pair was set aside or unchanged"
+    (:all_discarded, true) => "every changed world differed in a published fact or was set aside"
+    else => explain(gap)
   }
 }
 

@@ -11,6 +11,7 @@ pub data Finding<World: System> { viewer: World.Viewer, counts: Counts, verdict:
 pub type Verdict<World: System> = no_leak | leak(Leak<World>) | inconclusive(Gap)
 
 // Why a viewer's pairs couldn't have shown a leak, or weren't followed to the end of the script.
+// It describes those that weren't set aside, so if all of them were, it's :no_changes.
 pub type Gap =
   | no_changes
   | all_discarded

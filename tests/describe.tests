@@ -93,6 +93,13 @@ test reason_for {
   :variation_not_comparable => "what the viewer may know isn't == to itself at a varied step"
 }
 
+test "a pair that was set aside isn't said to have differed in a published fact" {
+  counts = Counts { discarded: 2, set_aside: 1 }
+  expect "{Finding<Lockers> { viewer: :bo, counts, verdict: :inconclusive(:all_discarded) }}"
+    == "bo: inconclusive, since every changed world differed in a published fact or was set aside"
+      + " (pairs: 0 same, 0 leaked, 2 discarded, 0 unchanged, 1 set aside)"
+}
+
 test "require_clean fails with the report, unless it's clean" {
   expect telltale.check(Lockers {}, [Tenant.bo], []).require_clean() succeeds
   expect telltale.check(Lockers {}, List<Tenant>(), []).require_clean() fails NotClean {

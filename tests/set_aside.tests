@@ -64,6 +64,7 @@ test "setting every pair aside isn't a pass" {
   report = check_bo(mended, [:ask(:bo), :give, :ask(:bo)])
   expect report.findings[0].verdict is :inconclusive(:no_changes) and not report.is_clean()
   expect report.findings[0].counts == Counts { set_aside: 1 }
+  expect "{report}".starts_with("bo: inconclusive, since every pair was set aside or unchanged (")
 }
 
 test "what's only observed after a change that's set aside doesn't make a pass" {
