@@ -47,6 +47,18 @@ test "a pair that leaks before it stops being hidden isn't set aside" {
     == Counts { leaked: 4, set_aside: 1 }
 }
 
+test "a leak that needs two variations is found after a shorter pair has been set aside" {
+  start = Tracker { notes: [1, 0], flaw: :cats_with_note }
+  script: List<Action> = [:give, :search(:ann, "cats"), :search(:ann, "cats"), :ask(:bo)]
+  finding = check_bo(start, script).findings[0]
+  expect finding.counts == Counts { same: 4, leaked: 1, unchanged: 3, set_aside: 5 }
+
+  // Reducing drops one search along with its variation.
+  expect finding.verdict is :leak(leak)
+    and leak.script == script[2..]
+    and leak.variations == [left_out(1)]
+}
+
 test "a pair that differs in a published fact is discarded, and not set aside" {
   start = Tracker { ..mended, is_count_published: true }
   report = telltale.check(start, [Customer.bo], with_gift, 2, each(:fail_check, :set_aside))
@@ -58,6 +70,13 @@ test "data changes are judged together, even if the first alone was set aside" {
   finding = check_bo(start, [:ask(:bo)]).findings[0]
   expect finding.verdict is :no_leak
   expect finding.counts == Counts { same: 2, unchanged: 2, set_aside: 8 }
+}
+
+test "each viewer has her own count, and one's pairs don't hide another's leak" {
+  report = telltale.check(Tracker { offers: [:extra_note] }, Customer.all, with_gift, 2, :set_aside)
+  [ann, bo] = report.findings else panic("a viewer was missed")
+  expect ann.verdict is :inconclusive(:no_changes) and ann.counts == Counts { set_aside: 2 }
+  expect bo.verdict is :leak(_) and bo.counts == Counts { same: 2, leaked: 4, set_aside: 4 }
 }
 
 test "setting every pair aside isn't a pass" {

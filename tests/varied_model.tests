@@ -2,7 +2,9 @@
 // model lists every pair and then sorts them, and reads a machine's tables for itself.
 
 import random
-import telltale { Comparison, Counts, Gap, Leak, NotHidden, Observation, Variation, VariedStep }
+import telltale {
+  Comparison, Counts, Gap, Leak, NotHidden, Observation, Variation, VariedStep, WhenNotHidden,
+}
 import ./machines { Machine, action_count, listed, random_machine, varied_action_count }
 
 data Model { machine: Machine, viewer: Int }
@@ -96,7 +98,7 @@ fn Model.differs_by(self, trial: Trial, number: Int) -> Bool {
 }
 
 // Returns the kind of result, so that a test can tell which cases it has reached.
-fn expect_agreement(seed: u64) -> Text {
+fn expect_agreement(seed: u64, when_not_hidden: WhenNotHidden) -> Text {
   var rng = random.new(seed)
   (machine, viewer, most) = (random_machine(edit rng), rng.below(3), 1 + rng.below(3))
   script = List.filled_by(rng.below(7), _ => rng.below(varied_action_count))
@@ -118,6 +120,7 @@ fn expect_agreement(seed: u64) -> Text {
       :discarded(_) => counts.discarded += 1
       :leaked(_) => leaking.push(trial)
       :known_not_comparable => panic("a machine holds no NaN")
+      :not_hidden if when_not_hidden == :set_aside => counts.set_aside += 1
       :not_hidden => {
         expect telltale.check(machine, [viewer], script, most) fails problem
           and problem == NotHidden { viewer: "{viewer}", change: words_for(trial) }
@@ -126,18 +129,19 @@ fn expect_agreement(seed: u64) -> Text {
     }
   }
 
-  finding = telltale.check(machine, [viewer], script, most).findings[0]
+  finding = telltale.check(machine, [viewer], script, most, when_not_hidden).findings[0]
+  aside = if counts.set_aside > 0 { ", some set aside" } else { "" }
   expect finding.counts == Counts { ..counts, leaked: leaking.size }
   if leaking.first() is some(first) {
     :leak(leak) = finding.verdict else panic("the leak was missed")
     expect_reduced(model, first, leak)
-    if leak.variations.size < first.variations().size { return "a variation was dropped" }
-    return "leak, with {size_of(leak.changes, leak.variations)}"
+    if leak.variations.size < first.variations().size { return "a variation was dropped{aside}" }
+    return "leak, with {size_of(leak.changes, leak.variations)}{aside}"
   }
 
   if has_seen_after {
     expect finding.verdict is :no_leak
-    return "no_leak"
+    return "no_leak{aside}"
   }
 
   expected: Gap = match (counts.same, counts.discarded) {
@@ -147,7 +151,7 @@ fn expect_agreement(seed: u64) -> Text {
   }
 
   expect finding.verdict is :inconclusive(gap) and gap == expected
-  expected.name
+  "{expected.name}{aside}"
 }
 
 fn size_of(changes: [Int], variations: [VariedStep<Int>]) -> Text {
@@ -200,7 +204,9 @@ fn expect_reduced(model: Model, first: Trial, leak: Leak<Machine>) {
   }
 }
 
-test "a check with variations agrees with the model" (seed: u64) { _ = expect_agreement(seed) }
+test "a check with variations agrees with the model" (seed: u64) {
+  _ = expect_agreement(seed, each(WhenNotHidden.all))
+}
 
 test "the machines reach every verdict, and leaks and mistakes with each mix of changes" {
   var wanted: List<Text> = ["no_leak", "no_changes", "all_discarded", "nothing_observed"]
@@ -209,6 +215,17 @@ test "the machines reach every verdict, and leaks and mistakes with each mix of 
     wanted.extend(["leak, with {size}", "not hidden, with {size}"])
   }
 
-  kinds = Set.of(List.filled_by(3000, seed => expect_agreement(u64(seed))))
+  kinds = Set.of(List.filled_by(3000, seed => expect_agreement(u64(seed), :fail_check)))
   expect wanted.filter(kind => not kinds.has(kind)) == []
+}
+
+test "the machines reach every verdict with some pairs set aside" {
+  var wanted: List<Text> = ["no_leak", "no_changes", "all_discarded", "nothing_observed"]
+  wanted.extend(["nothing_observed_after", "a variation was dropped"])
+
+  // A leak that needs two variations is too rare here, so set_aside.tests has one.
+  for size in ["1 + 0", "0 + 1", "1 + 1", "2 + 0"] { wanted.push("leak, with {size}") }
+
+  kinds = Set.of(List.filled_by(3000, seed => expect_agreement(u64(seed), :set_aside)))
+  expect wanted.filter(kind => not kinds.has("{kind}, some set aside")) == []
 }
