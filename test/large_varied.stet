@@ -1,14 +1,15 @@
-// Checks a service with many variations, and reduces a long script that has one.
+// Checks a service with many variations, sets many aside, and reduces a long script that has one.
 
 import telltale { Counts, Observation, Outcome, System, Variation, VariedStep }
 
 // Only the viewer probes. She's refused once everyone's requests together reach the limit.
 data Limiter { used: Int = 0, limit: Int? = none }
-type Request = send | upload | idle | probe
+type Request = send | upload | idle | probe | raise_limit
 
 Limiter is System {
   fn step(edit self, request: Request) -> Bool {
     if request is :send | :upload { @used += 1 }
+    if request is :raise_limit { @limit = @limit.map(limit => limit + 1_000) }
     @limit is some(limit) and @used >= limit
   }
 
@@ -30,7 +31,7 @@ Limiter is System {
   fn apply(edit self, more: Int) { @used += more }
 
   fn variations(_viewer: Int, request: Request) -> List<Variation<Request>> {
-    if request is :upload { [:left_out] } else { [] }
+    if request is :upload | :raise_limit { [:left_out] } else { [] }
   }
 }
 
@@ -39,6 +40,15 @@ fn main() {
   report.require_clean()
   if report.findings[0].counts != Counts { same: 2 + 2 * 500 + 500 * 499 / 2 } {
     panic("wrong counts")
+  }
+
+  // She may know the limit, so only the pairs that leave out nothing but uploads are hidden.
+  mixed = List.filled_by(500, at => if at % 2 == 0 { Request.upload } else { :raise_limit })
+  partial = telltale.check(Limiter { limit: 1 }, [0], mixed + [:probe], when_not_hidden: :set_aside)
+  partial.require_clean()
+  (pairs, hidden) = (500 + 500 * 499 / 2, 250 + 250 * 249 / 2)
+  if partial.findings[0].counts != Counts { same: hidden, set_aside: pairs - hidden } {
+    panic("wrong counts with pairs set aside")
   }
 
   // Each of the 999 sends has to stay, along with the upload and the probe.
