@@ -102,7 +102,7 @@ spec fn is_another_action<Action: Shown>(offer: VariedStep<Action>, script: [Act
 }
 
 // A pair that's the same has the step from which it really differs.
-type Ending = same(differs_from: Size) | leaked | discarded | unchanged | stopped
+type Ending = same(differs_from: Size) | leaked | discarded | unchanged | stopped | not_hidden
 
 // How each of these pairs ends.
 spec fn endings_of<World: System>(
@@ -159,6 +159,7 @@ spec fn Counts.tallies(self, endings: [Ending?], before: Counts) -> Bool {
     and @leaked == before.leaked + endings.count_of(:leaked)
     and @discarded == before.discarded + endings.count_of(:discarded)
     and @unchanged == before.unchanged + endings.count_of(:unchanged)
+    and @set_aside == before.set_aside + endings.count_of(:not_hidden)
 }
 
 // These are ordinary functions with optional results, which a proof takes to be none if the call
@@ -193,6 +194,6 @@ fn ending_of<World: System>(
     :leaked(_) => :leaked
     :discarded(_) => :discarded
     :known_not_comparable => :stopped
-    :not_hidden => none
+    :not_hidden => :not_hidden
   }
 }

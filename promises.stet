@@ -9,14 +9,18 @@ pub proof fn clean_means_compared<World: System>(
   script: [World.Action],
   max_changes: MaxChanges,
 ) {
-  claim if check(start, viewers, script, max_changes) returns report and report.is_clean() {
-    viewers.size > 0
-      and every viewer in viewers { was_compared(start, viewer, script, max_changes) }
-  }
-
-  if check(start, viewers, script, max_changes) returns report and report.is_clean() {
-    prove every at, viewer in viewers { was_compared(start, viewer, script, max_changes) } by {
-      no_leak_means_compared(report.findings[at], start, viewer, script, max_changes)
+  claim every when_not_hidden: WhenNotHidden {
+    if check(start, viewers, script, max_changes, when_not_hidden) returns report
+        and report.is_clean() {
+      viewers.size > 0
+        and every viewer in viewers { was_compared(start, viewer, script, max_changes) }
+    }
+  } by {
+    if check(start, viewers, script, max_changes, when_not_hidden) returns report
+        and report.is_clean() {
+      prove every at, viewer in viewers { was_compared(start, viewer, script, max_changes) } by {
+        no_leak_means_compared(report.findings[at], start, viewer, script, max_changes)
+      }
     }
   }
 }
@@ -71,6 +75,36 @@ proof fn no_leak_means_compared<World: System>(
   if found is some(at) and endings[at] is some(:same(step)) {
     (changed, variations) = (varied(start, pairs[at].changes), pairs[at].variations)
     prove agrees_before(start, changed, viewer, script, variations, script.size + 1)
+  }
+}
+
+// Whatever else is set aside, a viewer is told of a leak if any of her pairs has one.
+pub proof fn setting_aside_hides_no_leak<World: System>(
+  start: World,
+  viewers: [World.Viewer],
+  script: [World.Action],
+  max_changes: MaxChanges,
+) {
+  claim if check(start, viewers, script, max_changes, :set_aside) returns report {
+    every at, viewer in viewers {
+      if is_known_comparable(start, viewer)
+          and some_pair_leaks(start, viewer, script, max_changes) {
+        report.findings[at].verdict is :leak(_)
+      }
+    }
+  }
+}
+
+spec fn some_pair_leaks<World: System>(
+  start: World,
+  viewer: World.Viewer,
+  script: [World.Action],
+  max_changes: Int,
+) -> Bool {
+  any pair: Pair<World> {
+    1 <= pair.size() <= max_changes
+      and pair.is_offered(start, viewer, script)
+      and compare(start, varied(start, pair.changes), viewer, script, pair.variations) is :leaked(_)
   }
 }
 

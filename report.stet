@@ -31,9 +31,15 @@ pub fn check<World: System>(
   max_changes: MaxChanges = 2,
   when_not_hidden: WhenNotHidden = :fail_check,
 ) -> Report<World> fails NotHidden {
-  // It fails exactly if some changes on offer alter what a viewer may know, where == can tell.
-  claim succeeds == every viewer in viewers {
-    if is_known_comparable(start, viewer) { all_are_hidden(start, viewer, script, max_changes) }
+  // Unless pairs are set aside, it fails exactly if some changes on offer alter what a viewer may
+  // know, where == can tell.
+  claim succeeds
+    == (when_not_hidden is :set_aside or every viewer in viewers {
+      if is_known_comparable(start, viewer) { all_are_hidden(start, viewer, script, max_changes) }
+    })
+
+  claim if succeeds and when_not_hidden is :fail_check {
+    every finding in result.findings { finding.counts.set_aside == 0 }
   }
 
   claim if succeeds { result.findings.size == viewers.size }
@@ -44,7 +50,12 @@ pub fn check<World: System>(
   }
 
   var findings = List<Finding<World>>()
-  for viewer in viewers {
+  for done, viewer in viewers {
+    // Each viewer so far has her own finding, in her place.
+    invariant findings.size == done and every at, finding in findings {
+      finding.is_right(start, viewers[at], script, max_changes)
+    }
+
     findings.push(check_viewer(start, viewer, script, max_changes, when_not_hidden))
   }
 
@@ -67,8 +78,10 @@ fn check_viewer<World: System>(
   when_not_hidden: WhenNotHidden,
 ) -> Finding<World> fails NotHidden {
   claim succeeds
-    == (not is_known_comparable(start, viewer)
+    == (when_not_hidden is :set_aside
+      or not is_known_comparable(start, viewer)
       or all_are_hidden(start, viewer, script, max_changes))
+  claim if succeeds and when_not_hidden is :fail_check { result.counts.set_aside == 0 }
   claim if succeeds { result.is_right(start, viewer, script, max_changes) }
 
   // No change is blamed unless one really alters what she may know.

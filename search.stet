@@ -64,6 +64,7 @@ fn search<World: System>(
 
   claim if succeeds { is_sound(result, start, viewer, script) }
   claim if succeeds { keeps_a_leak(result, start, viewer, script) }
+  claim if when_not_hidden is :set_aside { succeeds } else { fails or result.counts.set_aside == 0 }
   claim if fails { not all_are_hidden(start, viewer, script, max_changes) }
   claim if fails { not keep_what_is_known(start, viewer, script) }
 
@@ -133,6 +134,12 @@ fn try_pairs<World: System>(
   proved require are_offered(pairs, start, viewer, script, max_changes)
   claim if succeeds {
     is_record_after(found, old found, start, pairs, viewer, script)
+  }
+
+  claim if when_not_hidden is :set_aside {
+    succeeds
+  } else {
+    found.counts.set_aside == (old found).counts.set_aside
   }
 
   claim if fails { not all_are_hidden(start, viewer, script, max_changes) }

@@ -130,7 +130,7 @@ proof fn none_is_missed<World: System>(
 
   require endings.count_of(none) == 0 and script.size <= most_items
 
-  claim all_are_hidden(start, viewer, script, max_changes)
+  claim if endings.count_of(:not_hidden) == 0 { all_are_hidden(start, viewer, script, max_changes) }
   claim if endings.count_of(:leaked) == 0 { none_leaks(start, viewer, script, max_changes) }
 
   prove every pair: Pair<World> {

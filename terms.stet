@@ -331,6 +331,8 @@ spec fn Finding.is_right(
   script: [World.Action],
   max_changes: Int,
 ) -> Bool {
+  opaque
+
   if not is_known_comparable(start, viewer) {
     return identical(@viewer, viewer)
       and @counts == Counts {}

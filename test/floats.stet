@@ -42,6 +42,7 @@ fn main() {
   // Citing a promise has it proved for every value of these types.
   proof telltale.clean_means_compared(start, [0.0], [1.0], 2)
 
-  // This one is cited for the same reason, though nothing here needs it.
+  // These are cited for the same reason, though nothing here needs them.
+  proof telltale.setting_aside_hides_no_leak(start, [0.0], [1.0], 2)
   proof telltale.leak_ends_its_script(leak)
 }
