@@ -143,6 +143,21 @@ The original world runs your script as written. The changed world gets its data 
 
 A variation has to be hidden. From the changed world just before its step, your action and the variation have to lead to the same `may_know`. That isn't asked if the pair leaked before that step, or is discarded at or before it.
 
+## Setting aside pairs that aren't hidden
+A pair that isn't hidden fails the whole check, since that's usually a mistake in what you offered. But sometimes you can't tell in advance. Say that you offer to leave out each of Ann's edits, and one is to a page that she shares with Bo. To still learn about her private pages, ask for such pairs to be *set aside*:
+
+```stet
+report = telltale.check(start, viewers, script, when_not_hidden: :set_aside)
+```
+```text
+bo: no leak (pairs: 2 same, 0 leaked, 0 discarded, 0 unchanged, 3 set aside)
+```
+The same pairs are tried, in the same order. Each one that would have failed the check is counted in `counts.set_aside`, whether its data or a variation is to blame, and that number is printed unless it's 0. A pair's data changes are judged together, so two that cancel out aren't set aside.
+
+A viewer's verdict goes by her other pairs, so the report can be clean however many were set aside. But if all of hers were, nothing was compared, and it's `:inconclusive(:no_changes)`.
+
+**A bug that lets Ann alter what Bo may know is set aside too.** So if you know how many to expect, have your test check the count.
+
 ## Observing errors
 If your step fails with std's `error.Error`, `outcome.observation()` is one `:error` that holds just what a client is sent:
 - its status, its client code and its public message;
@@ -167,17 +182,17 @@ If it `fails error.Error | Busy`, the pattern is `:failed(error.Error(e))`. A di
 If code of yours calls `observation()` and is generic in the failure, it has to ask for `F: telltale.Observable` in place of `F: Shown`. Every type that prints meets that.
 
 ## What you get
-`check(start, viewers, script, max_changes = 2)` pairs the run from `start` with each run that up to `max_changes` hidden changes lead to. A data change is one, and so is a variation at one step. Each set of variations, with at most one at a step, is tried once with each sequence of data changes that the limit allows. So n changes make up to about n × n pairs for each viewer. Those with fewer changes come first. Ties go change by change, with data changes before variations, which go by step and then as you list them.
+`check(start, viewers, script, max_changes = 2, when_not_hidden = :fail_check)` pairs the run from `start` with each run that up to `max_changes` hidden changes lead to. A data change is one, and so is a variation at one step. Each set of variations, with at most one at a step, is tried once with each sequence of data changes that the limit allows. So n changes make up to about n × n pairs for each viewer. Those with fewer changes come first. Ties go change by change, with data changes before variations, which go by step and then as you list them.
 
-It fails with `NotHidden` if a change alters what the viewer may know. Otherwise its report has a finding for each viewer, with one of three verdicts:
+It fails with `NotHidden` if a change alters what the viewer may know, unless you ask for `:set_aside`. Otherwise its report has a finding for each viewer, with one of three verdicts:
 
 - `:leak(leak)` has the data `changes`, the reduced `script`, its `variations`, the first `step` at which the observations differ, and the `original` and `changed` runs. Step 0 is the start, and step n is the reduced script's nth action.
 - `:no_leak` means that no pair leaked, and that at least one was the same to the end, with something observed at or after the step where it really differs.
-- `:inconclusive(gap)` means that no change did anything, every changed world was discarded, the viewer observed nothing, or nothing once the runs differed, or either the world or what she may know isn't `==` to itself.
+- `:inconclusive(gap)` means that no change did anything, every changed world was discarded, the viewer observed nothing, or nothing once the runs differed, or either the world or what she may know isn't `==` to itself. The gap describes the pairs that weren't set aside.
 
-A finding also has `counts` of the pairs that were `same`, `leaked`, `discarded` and `unchanged`. A pair is discarded at the first step where a published fact differs, unless it has leaked before then. So a broad fact can hide a leak, and it's best to publish no more than you mean to.
+A finding also has `counts` of the pairs that were `same`, `leaked`, `discarded`, `unchanged` and `set_aside`. A pair is discarded at the first step where a published fact differs, unless it has leaked before then. So a broad fact can hide a leak, and it's best to publish no more than you mean to.
 
-A pair *really differs* from the start if its worlds aren't `==`, and otherwise from the first action that's left out, or replaced by one that prints differently. It's unchanged if it looks the same and never really differs. If your action at a varied step would leave a NaN in what she may know, the pair stops there, and is in none of the counts.
+A pair *really differs* from the start if its worlds aren't `==`, and otherwise from the first action that's left out, or replaced by one that prints differently. It's unchanged if it looks the same and never really differs. If your action at a varied step would leave a NaN in what she may know, the pair stops there, and is in none of the counts. It isn't set aside, and her verdict is inconclusive unless another pair leaks.
 
 `compare(original, changed, viewer, script, variations = [])` runs one pair of your own, such as a leak that you've mended. `run(start, viewer, script, variations = [])` records what a viewer sees of one world. Give them a leak's `variations`, or your own in any order, as in `[VariedStep { step: 1, variation: :left_out }]`. They panic if one isn't at a step of the script, or two share a step.
 
@@ -195,9 +210,9 @@ These are proved for a system of which the prover knows nothing but that its `==
 
 **A check**
 - If a viewer's `may_know` isn't `==` to itself in `start`, her verdict is inconclusive and her counts are 0. What follows on failing, counts and verdicts is about the other viewers.
-- It fails with `NotHidden` exactly if, for some viewer, `compare` calls a pair of up to `max_changes` offered changes not hidden.
-- Otherwise it has a finding for each viewer, in order. Each pair of up to `max_changes` offered changes is counted once, as same, leaked, discarded or unchanged, by what `compare` says of it and whether it really differs. One that a NaN stopped isn't counted.
-- The verdict is a leak exactly if one of those pairs leaks. Otherwise it's `:no_leak` exactly if a pair was the same, the viewer observed something once that pair really differed, no pair was stopped, and `start` is `==` to itself. An inconclusive verdict names the gap that applies.
+- It fails with `NotHidden` exactly if you don't ask for `:set_aside` and, for some viewer, `compare` calls a pair of up to `max_changes` offered changes not hidden.
+- Otherwise it has a finding for each viewer, in order. Each pair of up to `max_changes` offered changes is counted once, as same, leaked, discarded, unchanged or set aside, by what `compare` says of it and whether it really differs. One that a NaN stopped isn't counted. Just those that it calls not hidden are set aside, and none is unless you ask.
+- The verdict is a leak exactly if one of those pairs leaks, however many others are set aside. Otherwise it's `:no_leak` exactly if a pair was the same, the viewer observed something once that pair really differed, no pair was stopped, and `start` is `==` to itself. An inconclusive verdict names the gap that applies.
 - A report is clean exactly if it has viewers and all have `:no_leak`, and `require_clean` fails unless it is. So in a clean report, some pair looked the same to each viewer at every step, though she observed something once it differed.
 
 **One pair**
@@ -211,7 +226,7 @@ The proofs stop at what you supply. They can't tell whether `may_know`, your obs
 - The printed report, and which viewer and changes a `NotHidden` names.
 - `Outcome.observation` and `error_observation`. tests/sent.tests tries them on drawn standard errors.
 - That a leak's variations are in the order of their steps, and are some of the first leaking pair's.
-- The defaults: `max_changes = 2`, and no facts, observations or variations for the optional members.
-- A check of 2,550 pairs, and the reducing of a script of 100,000 actions, in test/large.stet. test/large_varied.stet does both with variations, for 125,752 pairs. Reducing takes about n × n steps if n actions have to stay, or can only go one at a time, and it can take more if they only go in one order.
+- The defaults: `max_changes = 2`, `when_not_hidden = :fail_check`, and no facts, observations or variations for the optional members.
+- A check of 2,550 pairs, and the reducing of a script of 100,000 actions, in test/large.stet. test/large_varied.stet does both with variations, for 125,752 pairs, and sets aside 93,875 in another check. Reducing takes about n × n steps if n actions have to stay, or can only go one at a time, and it can take more if they only go in one order.
 
 tests/model.tests and tests/varied_model.tests also compare `check` and `compare` with plain models on random state machines, in case a claim shares a mistake with the code.
