@@ -42,7 +42,9 @@ fn main() {
   // Citing a promise has it proved for every value of these types.
   proof telltale.clean_means_compared(start, [0.0], [1.0], 2)
 
-  // These are cited for the same reason, though nothing here needs them.
-  proof telltale.setting_aside_hides_no_leak(start, [0.0], [1.0], 2)
+  // This one is cited for the same reason, though nothing here needs it.
   proof telltale.leak_ends_its_script(leak)
+
+  // So is this, since here a pair can be set aside for making a NaN.
+  proof telltale.setting_aside_hides_no_leak(start, [0.0], [1.0], 2)
 }
