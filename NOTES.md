@@ -5,6 +5,9 @@
   "however many there are", but nothing was compared, so rule 6 keeps her verdict inconclusive. The
   same goes if the rest are all discarded or unchanged. Its gap is the one that the rest would have
   alone, since a new kind of gap would break code that matches them all (rule 13).
+- **May `Counts` gain a field, given rule 13?** A finding has to hold the number somewhere, so it has
+  `set_aside`, which defaults to 0. Code that builds, reads or compares counts needs no change. Only a
+  pattern that lists all four older fields has to add `..`, and the compiler says so.
 
 ## Rules that must always hold
 1. The two worlds that I'm shown start out the same in everything that the viewer may know.
