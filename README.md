@@ -199,32 +199,43 @@ A pair *really differs* from the start if its worlds aren't `==`, and otherwise 
 A clean report covers only your script, your changes and what you observe. It says nothing of timing, and changed worlds are compared with `start` and not with each other.
 
 ## What's proved
-These are proved for a system of which the prover knows nothing but that its `==` is exact, and for the one in test/floats.stet, whose `==` isn't. Maps, Sets and an `==` of your own are only tested. The proofs cover the calls that return or fail, and suppose that your own members return, and don't panic or run forever.
+These are proved for any system in which `==` means identical, and for one system of floats, in test/floats.stet. Other systems with floats, Maps, Sets or an `==` of their own are only tested.
 
 **A leak**
 - Its two worlds start equal in `may_know`, and the second is the first with the reported data changes made.
-- Each of its variations is one that you list for that viewer and that step's action, and is hidden from her in the reduced run.
-- Its step is the first at which the viewer's observations differ, and its script ends there. No published fact differs in its runs, which hold exactly what she observes.
-- Its actions are from your script, in their order. Its data changes print as some of the first leaking pair's do, in their order, and each is the very one that's on offer when its turn comes.
+- Each of its variations is one that you list for that viewer and that step's action, and is hidden from her at its step of the reduced run.
+- Its step is the first at which the viewer's observations differ, and its script ends there. No published fact differs in its runs, which hold exactly the observations that your members list.
+- Its actions are from your script, in their order.
+- Each of its data changes is on offer when it's made. Going by how they print, they're from the first pair that leaked, in their order.
 - Dropping any one step, along with its variation, loses the leak. So does dropping any one variation, or any one data change, unless a later one is then no longer on offer.
 
 **A check**
-- If a viewer's `may_know` isn't `==` to itself in `start`, her verdict is inconclusive and her counts are 0. What follows on failing, counts and verdicts is about the other viewers.
-- It fails with `NotHidden` exactly if you don't ask for `:set_aside` and, for some viewer, `compare` calls a pair of up to `max_changes` offered changes not hidden.
-- Otherwise it has a finding for each viewer, in order. Each pair of up to `max_changes` offered changes is counted once, as same, leaked, discarded, unchanged or set aside, by what `compare` says of it and whether it really differs. One that a NaN stopped isn't counted. Just those that it calls not hidden are set aside, and none is unless you ask.
-- The verdict is a leak exactly if one of those pairs leaks, however many others are set aside. Otherwise it's `:no_leak` exactly if a pair was the same, the viewer observed something once that pair really differed, no pair was stopped, and `start` is `==` to itself. An inconclusive verdict names the gap that applies.
-- A report is clean exactly if it has viewers and all have `:no_leak`, and `require_clean` fails unless it is. So in a clean report, some pair looked the same to each viewer at every step, though she observed something once it differed.
+
+A viewer's *pairs* are all those with up to `max_changes` of the changes that you offer for her.
+- If her `may_know` isn't `==` to itself in `start`, she has no pairs, her counts are 0, and her verdict is inconclusive.
+- The check fails with `NotHidden` exactly if some viewer has a pair that isn't hidden, and you didn't ask for `:set_aside`.
+- Otherwise it has a finding for each viewer, in order. Each of her pairs is counted once, under the way that it ended, unless a NaN stopped it.
+- If you ask, just the pairs that aren't hidden are set aside. If you don't, none is.
+- Her verdict is a leak exactly if one of her pairs leaks, however many others are set aside.
+- Otherwise it's `:no_leak` exactly if a pair was the same, she observed something once that pair really differed, a NaN stopped no pair, and `start` is `==` to itself. An inconclusive verdict names the gap that applies.
+- A report is clean exactly if it has viewers and all have `:no_leak`, and `require_clean` fails unless it is.
 
 **One pair**
-- `compare` never calls a pair the same or leaked unless it starts equal in `may_know` and each variation that it ran was hidden, and it misses no such leak.
-- It calls a pair not hidden exactly if its data or a variation alters a `may_know` that would have been `==` to itself, the pair hasn't ended sooner, and no published fact differs at that step.
+- `compare` only calls a pair the same or leaked if it starts equal in `may_know`, and each variation that it ran was hidden.
+- It calls a pair leaked exactly if the observations differ at a step, and up to and including that step, every change was hidden and no published fact differed.
+- It calls a pair not hidden exactly if its data changes alter `may_know` at the start, or a variation does at its own step. The exceptions are a pair that has ended sooner or is discarded at that step, and a `may_know` that wouldn't have been `==` to itself anyway.
 - It discards a pair only at the first step where a published fact differs, with no leak before it. It calls a pair the same only if nothing differed, and then counts the viewer's observations rightly.
 
-The proofs stop at what you supply. They can't tell whether `may_know`, your observations and your changes describe your system, or whether a change that makes a different world varies anything that matters. Nor do they say that a check ends, or how long it takes.
+**Where the proofs stop**
+- They can't tell whether `may_know`, your observations and your changes describe your system.
+- A clean report doesn't show that your changes did anything that matters. Leaving out an action counts as really differing even if your system refuses that action, so that the two worlds stay equal.
+- A pair isn't compared past the step where it's discarded or set aside. A leak that only shows at or after that step is missed, and the report can be clean.
+- `may_know` is only compared at the start and at a varied step. If Ann edits a private page and later shares it with Bo, varying the edit is called a leak once he reads it, unless you list the shared text in `published`.
+- They suppose that your members return, and only cover a check that returns or fails. They don't say that it ends, that it never panics, or how long it takes.
 
 ## What's only tested
 - The printed report, and which viewer and changes a `NotHidden` names.
-- `Outcome.observation` and `error_observation`. tests/sent.tests tries them on drawn standard errors.
+- `Outcome.observation` and `error_observation`. tests/sent.tests tries them on drawn standard errors, but not against what a real server sends. REVIEWS.md lists some headers on which the two disagree.
 - That a leak's variations are in the order of their steps, and are some of the first leaking pair's.
 - The defaults: `max_changes = 2`, `when_not_hidden = :fail_check`, and no facts, observations or variations for the optional members.
 - A check of 2,550 pairs, and the reducing of a script of 100,000 actions, in test/large.stet. test/large_varied.stet does both with variations, for 125,752 pairs, and sets aside 93,875 in another check. Reducing takes about n × n steps if n actions have to stay, or can only go one at a time, and it can take more if they only go in one order.
