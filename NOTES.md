@@ -1,13 +1,7 @@
 # Notes
 
 ## Open questions about the spec
-- **Does a viewer get "no leak" if all of her pairs are set aside?** They don't count against her,
-  "however many there are", but nothing was compared, so rule 6 keeps her verdict inconclusive. The
-  same goes if the rest are all discarded or unchanged. Its gap is the one that the rest would have
-  alone, since a new kind of gap would break code that matches them all (rule 13).
-- **May `Counts` gain a field, given rule 13?** A finding has to hold the number somewhere, so it has
-  `set_aside`, which defaults to 0. Code that builds, reads or compares counts needs no change. Only a
-  pattern that lists all four older fields has to add `..`, and the compiler says so.
+None.
 
 ## Rules that must always hold
 1. The two worlds that I'm shown start out the same in everything that the viewer may know.
@@ -42,7 +36,8 @@
 - A "hidden" change that alters what the viewer may know fails the check, which names the change. If
   it also alters a fact that's published at the start, the pair is just discarded.
 - If I ask, a pair that would fail the check is set aside and counted apart. More changes are still
-  added to it, and the viewer's verdict is what her other pairs make it.
+  added to it, and the viewer's verdict is what her other pairs make it. She's inconclusive if her
+  pairs are all set aside, discarded or unchanged.
 - At a varied step, a published fact that differs comes first, then a variation that isn't hidden,
   and then a leak. One that only stops being hidden in a shorter pair doesn't fail the check, and
   reducing keeps what hides it.
