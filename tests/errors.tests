@@ -1,7 +1,7 @@
 // A standard error is observed as just what its client is sent.
 
-import error { Error, Problem }
-import telltale { Observable, Observation, Outcome, Report, System }
+import error { Cause, Error, Problem }
+import telltale { Counts, Observable, Observation, Outcome, Report, System }
 
 // The private page fails with the first error, and with the second after the hidden change.
 type Site { first: Error, second: Error, is_changed: Bool = false }
@@ -28,10 +28,7 @@ Site is System {
 
   fn may_know(self, _viewer: Text) -> Int { 0 }
 
-  fn hidden_changes(self, _viewer: Text) -> List<Text> {
-    if @is_changed { [] } else { ["a page"] }
-  }
-
+  fn hidden_changes(self, _viewer: Text) -> List<Text> { ["a page"] }
   fn apply(edit self, _change: Text) { @is_changed = true }
 }
 
@@ -74,6 +71,40 @@ test "a wait is a leak only if it alters the Retry-After that's sent" {
   expect leaks_at_private(slow_down(429, 5s), slow_down(429, 30s))
   expect report_on(slow_down(429, 5s), slow_down(429, 4.2s)).is_clean()
   expect report_on(slow_down(404, 5s), slow_down(404, 30s)).is_clean()
+}
+
+fn in_use(cause: Cause = :app) -> Error { error.new_with_cause(409, "in use", cause) }
+
+fn sorry(status: u16, cause: Cause = :app) -> Error {
+  error.with_client_message(error.new_with_cause(status, "it broke", cause), "sorry")
+}
+
+test "a cause that adds or removes a header is a leak" {
+  (first, second) = each(
+    (in_use(), in_use(:key_conflict)),
+    (sorry(507), sorry(507, :full)),
+    (sorry(507), sorry(507, :too_large)),
+    (sorry(503), sorry(503, :unknown)),
+  )
+  expect leaks_at_private(first, second)
+  expect report_on(first, second).findings[0].counts == Counts { leaked: 2 }
+}
+
+test "a wait or a cause that leaves the headers as they were is no leak" {
+  (first, second) = each(
+    (error.new(429, "slow down"), slow_down(429, 1s)),
+    (sorry(503), error.with_retry_after(sorry(503), 1s)),
+    (sorry(507, :full), error.with_retry_after(sorry(507), 1s)),
+    (in_use(), in_use(:busy)),
+  )
+  report = report_on(first, second)
+  expect report.is_clean() and report.findings[0].counts == Counts { same: 2 }
+}
+
+test "a header reads as it's sent" {
+  expect observed(each(error.new(429, "slow down"), slow_down(429, 1s)))
+    == :error(`429, message "slow down", retry after 1s`)
+  expect observed(in_use(:key_conflict)) == :error(`409, message "in use", key conflict`)
 }
 
 test "another problem, or another kind of problem, is a leak" {
