@@ -1,7 +1,9 @@
 # Notes
 
 ## Open questions about the spec
-None.
+- **Is "the standard server" `http.serve` with its default, `http.json_errors`?** It's taken to be.
+  `http.coded_errors` also sends a code for some causes, such as `:no_memory` on a 507. Under the
+  default those only reach the log, so rule 8 keeps them out of an observation.
 
 ## Rules that must always hold
 1. The two worlds that I'm shown start out the same in everything that the viewer may know.
@@ -12,7 +14,8 @@ None.
 5. The reduced pair really leaks, and has no step, data change or variation that I could drop.
 6. A check that compared nothing never tells me that all is well.
 7. If a hidden change alters anything that my client is sent in a standard error, and I observe that
-   outcome, I'm told. README.md lists those parts, and I don't have to spell out each failure's text.
+   outcome, I'm told. So two errors that the standard server sends differently are observed
+   differently. README.md lists the parts, and I don't have to spell out each failure's text.
 8. What only reaches my log in a standard error is never called a leak.
 9. A reply, and a failure of any other type, is observed as it prints.
 10. The two runs of a leak differ only by changes that I offered for that viewer, and each is hidden
@@ -49,6 +52,10 @@ None.
   have been "no leak", and leaks are still reported. If the NaN is in what a viewer may know at the
   start, none of her pairs is run and her verdict is inconclusive.
 - A 5xx's problems and its sentence for the caller are observed, though its attachments aren't.
+- An observation doesn't know whether its step is a read or a write. Two errors that are sent
+  differently for either are observed differently, as in "retry after 1s unless it's a write".
+- A 501, or a 505 or above, with no client message is observed with its public message, "it failed",
+  though the server words it otherwise. If I set that very message, it's "in those words".
 - The order of a step's observations counts, and so does the order of published facts.
 - Data changes are combined in every order, and one may be made twice if it's still on offer.
 - Every pair is run, even after one has leaked, so the counts are complete.

@@ -159,14 +159,20 @@ A viewer's verdict goes by her other pairs, so the report can be clean however m
 **A bug that lets Ann alter what Bo may know is set aside too.** So if you know how many to expect, have your test check the count.
 
 ## Observing errors
-If your step fails with std's `error.Error`, `outcome.observation()` is one `:error` that holds just what a client is sent:
-- its status, its client code and its public message;
-- its Retry-After, if one is sent;
+If your step fails with std's `error.Error`, `outcome.observation()` is one `:error` that holds what a client is sent. **It follows Stet's standard server,** `http.serve` with its default `http.json_errors`, when a handler fails with that error before it has changed anything:
+- its status, its client code, its public message and a 4xx's field. A 5xx that was given only a code has that as its message;
+- its Retry-After. A 429 or a 503 gets 1 second unless you set a wait, and so does a 507 whose cause is `:full` or `:too_large`. There's none if the cause is `:unknown`, and none for a write if a store, a peer or a child process timed out or was gone;
+- `x-key-conflict`, for the cause `:key_conflict` at any status, and a 409's `x-already-done`;
+- the headers that the server leaves out when it refuses another site or host.
+
+It also holds what that server doesn't send, but your own responses may:
 - its problems, in order, each with its field, kind and reason;
 - the sentence that `error.with_sentence` set, with its values in order, whatever the status;
 - a 4xx's attachments, in order, each with its name and bytes.
 
-Two errors are observed alike exactly if they agree in all of these. So a 403 in place of a 404 is a leak, and what only reaches your log isn't. The text begins with the status and leaves out what's empty, as in `429, message "slow down", retry after 5s`.
+So a 403 in place of a 404 is a leak, and what only reaches your log isn't. The text begins with the status and leaves out what's empty, as in `429, message "slow down", retry after 1s`.
+
+**You must observe any header of your own yourself,** in `observe_step`. The same goes for what another `errors` function adds, such as the code that `http.coded_errors` makes from a cause, and for what the server alters once a handler has changed something, such as `x-partly-done`.
 
 A reply, and a failure of any other type, is observed as it prints. **That includes a failure that only wraps a standard error, or that may be one of several types.** There a 403 prints like a 404, and a 500 prints the words that are for your log. So take the error out, and give it to `telltale.error_observation`, which makes the same observation as above:
 
@@ -235,7 +241,7 @@ A viewer's *pairs* are all those with up to `max_changes` of the changes that yo
 
 ## What's only tested
 - The printed report, and which viewer and changes a `NotHidden` names.
-- `Outcome.observation` and `error_observation`. tests/sent.tests tries them on drawn standard errors, but not against what a real server sends. REVIEWS.md lists some headers on which the two disagree.
+- `Outcome.observation` and `error_observation`. tests/sent.tests tries them on drawn standard errors, and tests/served.tests compares them with what the standard server sends, for every cause and source.
 - That a leak's variations are in the order of their steps, and are some of the first leaking pair's.
 - The defaults: `max_changes = 2`, `when_not_hidden = :fail_check`, and no facts, observations or variations for the optional members.
 - A check of 2,550 pairs, and the reducing of a script of 100,000 actions, in test/large.stet. test/large_varied.stet does both with variations, for 125,752 pairs, and sets aside 93,875 in another check. Reducing takes about n × n steps if n actions have to stay, or can only go one at a time, and it can take more if they only go in one order.

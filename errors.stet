@@ -18,14 +18,15 @@ every other type is Observable {
   fn observed(self) -> Observation { :error("{self}") }
 }
 
-// Just what a client is sent of a standard error, as in `409, code "taken", message "in use"`.
+// What a client is sent of a standard error, as in `409, code "taken", message "in use"`.
 // Outcome.observation calls this for you, unless the error is wrapped or is one of several types.
 pub fn error_observation(failure: error.Error) -> Observation {
   var parts: List<Text> = ["{failure.status}"]
-  (code, message) = (failure.client_code(), failure.public_message())
+  (code, field) = (failure.client_code(), error.field_of(failure))
   if not code.is_empty() { parts.push("code{quoted(code)}") }
-  if not message.is_empty() { parts.push("message{quoted(message)}") }
-  if failure.retry_after() is some(seconds) { parts.push("retry after {seconds}s") }
+  parts.push(describe_message(failure))
+  if failure.status < 500 and not field.is_empty() { parts.push("field{quoted(field)}") }
+  parts.append(describe_headers(failure))
   for problem in failure.problems() {
     parts.push("problem{quoted(problem.field)} {problem.kind}{quoted("{problem.reason}")}")
   }

@@ -3,5 +3,5 @@
 
 pub module
 
-part system, errors, variations, run, compare, pairs, search, leak, steps, matches, report
-part describe, search_proof, pairs_proof, steps_proof, terms, pair_terms, promises
+part system, errors, responses, variations, run, compare, pairs, search, leak, steps, matches
+part report, describe, search_proof, pairs_proof, steps_proof, terms, pair_terms, promises

@@ -9,22 +9,33 @@ data Sent {
   status: u16,
   code: Text,
   message: Text,
+  field: Text,
   retry_after: Int?,
   problems: List<Problem>,
   sentence: (Text, List<(Text, Text)>)?,
   attachments: List<(Text, List<u8>)>,
 }
 
+// These errors have no cause or source of their own. served.tests covers those that do.
 fn sent(e: Error) -> Sent {
   Sent {
     status: e.status,
     code: e.client_code(),
-    message: e.public_message(),
-    retry_after: e.retry_after(),
+    message: if sends_its_reason(e) { e.client_code() } else { e.public_message() },
+    field: if 400 <= e.status <= 499 { error.field_of(e) } else { "" },
+    retry_after: if e.status is 429 | 503 { e.retry_after() else 1 } else { e.retry_after() },
     problems: e.problems(),
     sentence: e.sentence(),
     attachments: if 400 <= e.status <= 499 { copy e.attachments() } else { [] },
   }
+}
+
+// A 5xx that was given only a code has that as its reason, and the server sends it.
+fn sends_its_reason(e: Error) -> Bool {
+  e.status >= 500
+    and e.had_no_effect()
+    and "{e.reason}" is "taken" | "reserved"
+    and "{e.client_message() else ""}" == ""
 }
 
 fn observed(e: Error) -> Observation { Outcome<Text, Error>.failed(e).observation() }
@@ -186,7 +197,8 @@ test "nothing that's for the log alters an observation" (edits: List<Edit>, word
     }
 
     if status >= 500 {
-      expect observed(error_with(status, edits + [:reason(words)])) == seen
+      reworded = error_with(status, edits + [:reason(words)])
+      expect (observed(reworded) == seen) == (sends_its_reason(reworded) == sends_its_reason(e))
     }
   }
 }
