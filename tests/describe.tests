@@ -126,3 +126,36 @@ test "a change that isn't hidden is named" {
   problem = NotHidden { viewer: "bo", change: "add(bo)" }
   expect "{problem}" == "the change add(bo) isn't hidden: it alters what bo may know"
 }
+
+// Each action is a request by the viewer that it names. Jo's and Kim's give away the secret.
+data Vault { secret: Int = 0 }
+
+Vault is System {
+  fn step(edit self, sender: Text) -> Text {
+    if sender is "Jo" | "Kim" { "{@secret}" } else { "ok" }
+  }
+
+  fn observe_step(
+    self,
+    viewer: Text,
+    sender: Text,
+    outcome: Outcome<Text, Self.Failure>,
+  ) -> List<Observation> {
+    if sender == viewer { [outcome.observation()] } else { [] }
+  }
+
+  fn may_know(self, _viewer: Text) -> Int { 0 }
+  fn hidden_changes(self, _viewer: Text) -> List<Int> { [1] }
+  fn apply(edit self, more: Int) { @secret += more }
+}
+
+test "a report keeps the viewers' order, and its failure gives the leaks first" {
+  viewers: List<Text> = ["Cy", "Zed", "Jo", "Bo", "Kim"]
+  report = telltale.check(Vault {}, viewers, ["Cy", "Jo", "Bo", "Kim"])
+  expect report.findings.map(finding => finding.viewer) == viewers
+
+  [cy, zed, jo, bo, kim] = report.findings.map(finding => "{finding}") else panic("five viewers")
+  expect zed.starts_with("Zed: inconclusive, since the viewer observed nothing")
+  expect "{report}" == "{cy}\n{zed}\n{jo}\n{bo}\n{kim}"
+  expect report.require_clean() fails failure and "{failure}" == "{jo}\n{kim}\n{zed}\n{cy}\n{bo}"
+}
