@@ -1,4 +1,4 @@
-import telltale { Counts, Finding, Gap, NotClean, NotHidden, Observation, Outcome, System }
+import telltale { Counts, Finding, Gap, NotClean, NotHidden, Observation, Outcome, Report, System }
 import ./lockers { Lockers, Tenant }
 
 test "a leak shows the change, the steps that agree, and both sides of the one that doesn't" {
@@ -158,4 +158,27 @@ test "a report keeps the viewers' order, and its failure gives the leaks first" 
   expect zed.starts_with("Zed: inconclusive, since the viewer observed nothing")
   expect "{report}" == "{cy}\n{zed}\n{jo}\n{bo}\n{kim}"
   expect report.require_clean() fails failure and "{failure}" == "{jo}\n{kim}\n{zed}\n{cy}\n{bo}"
+}
+
+// These are worst first.
+type Kind = leak | inconclusive | no_leak
+
+test "a failure has each finding once, and none after one that's less bad" (kinds: List<Kind>) {
+  samples = telltale.check(Vault {}, ["Jo", "Zed", "Cy"], ["Jo", "Cy"]).findings
+  findings = List.filled_by(kinds.size, at => Finding {
+    ..samples[Int(kinds[at])],
+    viewer: "viewer {kinds.size - at}",
+  })
+
+  var expected = List<Text>()
+  for kind in Kind.all {
+    for at, finding in findings {
+      if kinds[at] == kind { expected.push("{finding}") }
+    }
+  }
+
+  if kinds.any(kind => kind != :no_leak) {
+    expect Report { findings }.require_clean() fails failure
+      and failure.report == expected.join("\n")
+  }
 }
