@@ -61,7 +61,7 @@ bo: LEAK at step 1 (pairs: 0 same, 2 leaked, 0 discarded, 0 unchanged)
        original: reply "invoice 1"
        changed:  reply "invoice 2"
 ```
-In a test, write `expect telltale.check(start, viewers, script).require_clean() succeeds`, which prints the report if it fails. demo/ wraps a service that knows nothing of this package, and has errors, counts and a published fact.
+In a test, write `expect telltale.check(start, viewers, script).require_clean() succeeds`. If that fails, it prints the leaks first, then the inconclusive findings and then the rest, each group in the viewers' order. demo/ wraps a service that knows nothing of this package, and has errors, counts and a published fact.
 
 ## What you supply
 A *world* is a value that holds all of your system's state, and its type has a line for `System`. The types of viewers, actions and changes are yours, and have to be printable.

@@ -4,7 +4,7 @@ part of telltale
 
 import json
 
-// The failure of Report.require_clean, which holds the report's text.
+// The failure of Report.require_clean, which holds the findings' texts, worst first.
 pub data NotClean { report: Text }
 
 NotClean is Shown {
@@ -15,7 +15,19 @@ NotClean is Shown {
 pub fn Report.require_clean(self) fails NotClean {
   claim fails == not @is_clean()
 
-  if not @is_clean() { fail NotClean { report: "{self}" } }
+  if @is_clean() { return }
+
+  // A test cuts a long failure short, so the leaks have to come first. The sort is stable.
+  worst_first = Report { findings: @findings.sorted_by(finding => finding.verdict.rank()) }
+  fail NotClean { report: "{worst_first}" }
+}
+
+fn Verdict.rank(self) -> Int {
+  match self {
+    :leak(_) => 0
+    :inconclusive(_) => 1
+    :no_leak => 2
+  }
 }
 
 Report<World> is Shown {
