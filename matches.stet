@@ -17,53 +17,44 @@ fn leaking_matches<World: System>(
 
   claim if is_offered_leak(start, wanted, viewer, script, variations) { result.size > 0 }
 
-  offered_matches(start, wanted, viewer)
+  offered_matches(start, [], wanted, viewer)
     .filter(changes => leaks(start, vary(start, changes), viewer, script, variations))
 }
 
-// The sequences of changes on offer that print as `wanted` does. There's seldom more than one.
-// They're matched by their text, since == wouldn't find a change that holds a NaN.
+// The sequences of changes on offer that begin with `begun`, and print as `wanted` does. There's
+// seldom more than one. They're matched by their text, since == wouldn't find one that holds a NaN.
 fn offered_matches<World: System>(
   start: World,
+  begun: [World.Change],
   wanted: [World.Change],
   viewer: World.Viewer,
 ) -> List<List<World.Change>> {
+  proved require begun.size <= wanted.size and is_on_offer(start, begun, viewer)
+  proved require texts_of(begun) == texts_of(wanted[..begun.size])
+  decreases wanted.size - begun.size
+
   claim every changes in result {
     is_on_offer(start, changes, viewer) and texts_of(changes) == texts_of(wanted)
   }
 
-  claim if is_on_offer(start, wanted, viewer) { is_among(wanted, result) }
-
-  var pairs: List<Pair<World>> = [Pair {}]
-  for at in 0..wanted.size {
-    invariant every pair in pairs {
-      pair.size() == at
-        and pair.is_offered(start, viewer, [])
-        and texts_of(pair.changes) == texts_of(wanted[..at])
-    }
-
-    invariant if is_on_offer(start, wanted, viewer) {
-      is_among(Pair<World> { changes: wanted[..at] }, pairs)
-    }
-
-    longer = extend_all(start, pairs, viewer, [])
-    proof all_extensions_are_offered(pairs, start, viewer, [], at + 1)
-    spec next = Pair<World> { changes: wanted[..at + 1] }
-    prove if is_on_offer(start, wanted, viewer) { is_among(next, longer) } by {
-      follows_by_change(next, start, viewer, [])
-      is_extended(start, pairs, next.without_last(), next, viewer, [])
-    }
-
-    pairs = longer.filter(pair => print_alike(pair.changes, wanted[..at + 1]))
+  claim if is_on_offer(start, wanted, viewer) and identical(begun, wanted[..begun.size]) {
+    is_among(wanted, result)
   }
 
-  pairs.map(pair => pair.changes)
-}
+  // One world is carried along, since replaying the changes at each of them would be quadratic.
+  var world = vary(start, begun), made = copy begun
+  for at in begun.size..wanted.size {
+    text = "{wanted[at]}"
+    offers = world.hidden_changes(viewer).filter(offer => "{offer}" == text)
+    if offers.size != 1 {
+      return offers.flat_map(offer => offered_matches(start, made + [offer], wanted, viewer))
+    }
 
-fn print_alike<Change: Shown>(a: [Change], b: [Change]) -> Bool {
-  claim result == (texts_of(a) == texts_of(b))
+    world.apply(offers[0])
+    made.push(offers[0])
+  }
 
-  a.map(change => "{change}") == b.map(change => "{change}")
+  [made]
 }
 
 proof fn texts_are_subsequence<Change: Shown>(short: [Change], long: [Change]) {
