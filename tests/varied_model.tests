@@ -196,7 +196,9 @@ fn expect_reduced(model: Model, first: Trial, leak: Leak<Machine>) {
 
     unvaried = steps[..at] + [Step { action: step.action }] + steps[at + 1..]
     expect step.variation is none or not model.leaks(Trial { ..trial, steps: unvaried })
-    expect not model.leaks(Trial { ..trial, steps: steps[..at] + steps[at + 1..] })
+    for end in at + 1..=steps.size {
+      expect not model.leaks(Trial { ..trial, steps: steps[..at] + steps[end..] })
+    }
   }
 
   for at in 0..leak.changes.size {
