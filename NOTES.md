@@ -4,6 +4,9 @@
 - **Is "the standard server" `http.serve` with its default, `http.json_errors`?** It's taken to be.
   `http.coded_errors` also sends a code for some causes, such as `:no_memory` on a 507. Under the
   default those only reach the log, so rule 8 keeps them out of an observation.
+- **May a whole turn of needless requests stay, where finding it would make checks much slower?**
+  It's taken that it may, in the cases that README.md lists. Trying every run of up to 32 steps would
+  make each long leak take about 16 times as long, and trying steps that are apart would be far worse.
 
 ## Rules that must always hold
 1. The two worlds that I'm shown start out the same in everything that the viewer may know.

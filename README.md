@@ -204,6 +204,16 @@ A pair *really differs* from the start if its worlds aren't `==`, and otherwise 
 
 A clean report covers only your script, your changes and what you observe. It says nothing of timing, and changed worlds are compared with `start` and not with each other.
 
+## How far a leak is reduced
+No single step, data change or variation can be dropped from a leak. Reducing also drops **up to 32 steps together, if they're in a row or their actions print alike.** So if your system takes turns among up to 32 workers, whole turns of needless requests go. Of actions that print alike, it tries the last ones.
+
+That isn't always the shortest script. Needless steps may stay:
+- if more than 32 have to go together, as in a larger ring;
+- if they print differently, and a step that has to stay lies among them;
+- if more than 128 steps are left. So that a long leak doesn't take many times longer, it may get just one pass from its end, which stops trying steps in a row once 128 running have had to stay. Actions that print alike are still tried.
+
+Reducing takes about n × n steps if n actions or n data changes have to stay, or if n actions can only go one at a time. It can take more if they only go in one order.
+
 ## What's proved
 These are proved for any system in which `==` means identical, and for one system of floats, in test/floats.stet. Other systems with floats, Maps, Sets or an `==` of their own are only tested.
 
@@ -244,6 +254,8 @@ A viewer's *pairs* are all those with up to `max_changes` of the changes that yo
 - `Outcome.observation` and `error_observation`. tests/sent.tests tries them on drawn standard errors, and tests/served.tests compares them with what the standard server sends, for every cause and source.
 - That a leak's variations are in the order of their steps, and are some of the first leaking pair's.
 - The defaults: `max_changes = 2`, `when_not_hidden = :fail_check`, and no facts, observations or variations for the optional members.
-- A check of 2,550 pairs, and the reducing of a script of 100,000 actions, in test/large.stet. test/large_varied.stet does both with variations, for 125,752 pairs, and sets aside 93,875 in another check. Reducing takes about n × n steps if n actions have to stay, or can only go one at a time, and it can take more if they only go in one order.
+- A check of 2,550 pairs, and the reducing of a script of 100,000 actions, in test/large.stet. test/large_varied.stet does both with variations, for 125,752 pairs, and sets aside 93,875 in another check.
+- That steps are dropped together. tests/ring.tests tries every ring of up to 32 workers, and 100,000 requests in the largest.
+- The reducing of a leak that needs 2,000 data changes, in tests/quota.tests.
 
 tests/model.tests and tests/varied_model.tests also compare `check` and `compare` with plain models on random state machines, in case a claim shares a mistake with the code.

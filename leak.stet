@@ -3,7 +3,8 @@
 part of telltale
 
 import ./reduce {
-  cut_is_subsequence, is_subsequence, reduce, subsequence_adds_nothing, subsequences_chain, without,
+  cut_is_subsequence, is_subsequence, reduce, reduce_with_turns, subsequence_adds_nothing,
+  subsequences_chain, without,
 }
 
 pub type Leak<World: System> {

@@ -2,6 +2,42 @@
 
 import random
 
+// The most items that may have to go together, as one turn of requests does in a ring of workers.
+const longest_turn = 32
+
+// Trying every run at an item takes 31 tries, where all of `reduce` takes about two. So that search
+// ends once this many items in a row have had to stay.
+const patience = 128
+
+// Like `reduce`, but it also removes items that can only go together, if there are at most
+// `longest_turn` of them, and they're in a row or have the same text.
+pub fn reduce_with_turns<T: Copy + Owned>(
+  items: [T],
+  text_of: pure fn(T) -> Text,
+  holds: pure fn([T]) -> Bool,
+) -> List<T> {
+  claim every at in 0..result.size { not holds(without(result, at, at + 1)) }
+  claim result.size <= items.size and is_subsequence(result, items)
+  claim if result.size == items.size { identical(result, items) } else { holds(result) }
+
+  var kept = reduce(items, holds)
+  loop {
+    decreases kept.size
+
+    fewer_alike = cut_alike(kept, text_of, holds)
+    shorter = cut_runs(fewer_alike, holds)
+    if shorter.size == kept.size { return kept }
+
+    proof subsequences_chain(fewer_alike, kept, items)
+    proof subsequences_chain(shorter, fewer_alike, items)
+    kept = reduce(shorter, holds)
+    proof subsequences_chain(kept, shorter, items)
+
+    // A round may gain just a few items, so repeating it on a long list could take cubic time.
+    if kept.size > patience { return kept }
+  }
+}
+
 // Removes items for as long as `holds` stays true of the rest, which keep their order. No one item
 // can be removed from the result, though a shorter list may exist.
 pub fn reduce<T: Copy + Owned>(items: [T], holds: pure fn([T]) -> Bool) -> List<T> {
@@ -26,6 +62,9 @@ pub fn reduce<T: Copy + Owned>(items: [T], holds: pure fn([T]) -> Bool) -> List<
 
 // Tries once to cut each run of `width` items. It starts from the end, because an action that's
 // only there for a later one can't go until that one has.
+//
+// A wide cut may only work if it's a whole number of turns. So after every other miss, it tries the
+// next of `longest_turn` widths, and in between it goes back to the last one that worked.
 fn sweep<T: Copy + Owned>(items: [T], width: Size, holds: pure fn([T]) -> Bool) -> List<T> {
   require width > 0
   claim result.size <= items.size and is_subsequence(result, items)
@@ -34,18 +73,26 @@ fn sweep<T: Copy + Owned>(items: [T], width: Size, holds: pure fn([T]) -> Bool) 
     every at in 0..items.size { not holds(without(items, at, at + 1)) }
   }
 
-  var kept = copy items, end = items.size
+  var kept = copy items, end = items.size, good_width = width, misses = 0
   while end > 0 {
     invariant if kept.size == items.size { identical(kept, items) } else { holds(kept) }
     invariant if kept.size == items.size and width == 1 {
       every at in end..items.size { not holds(without(items, at, at + 1)) }
     }
 
-    from = max(end - width, 0)
+    is_exploring = width >= longest_turn and misses % 2 == 1
+    cut_width = if is_exploring { width + misses / 2 % longest_turn } else { good_width }
+    from = max(end - cut_width, 0)
     candidate = without(kept, from, end)
     proof cut_is_subsequence(kept, from, end)
     proof subsequences_chain(candidate, kept, items)
-    if holds(candidate) { kept = candidate }
+    if holds(candidate) {
+      kept = candidate
+      good_width = cut_width
+    } else {
+      misses += 1
+    }
+
     end = from
   }
 
@@ -69,6 +116,89 @@ fn cut_at_random<T: Copy + Owned>(items: [T], holds: pure fn([T]) -> Bool) -> Li
     proof cut_is_subsequence(kept, at, at + 1)
     proof subsequences_chain(candidate, kept, items)
     if holds(candidate) { kept = candidate }
+  }
+
+  kept
+}
+
+// Tries to cut each run of 2 to `longest_turn` items, from the end, until its patience runs out.
+fn cut_runs<T: Copy + Owned>(items: [T], holds: pure fn([T]) -> Bool) -> List<T> {
+  claim result.size <= items.size and is_subsequence(result, items)
+  claim if result.size == items.size { identical(result, items) } else { holds(result) }
+
+  var kept = copy items, end = items.size, last_cut = items.size
+  while end >= 2 and last_cut - end < patience {
+    invariant if kept.size == items.size { identical(kept, items) } else { holds(kept) }
+
+    from = longest_cut(kept, end, holds) else {
+      end -= 1
+      continue
+    }
+
+    candidate = without(kept, from, end)
+    proof cut_is_subsequence(kept, from, end)
+    proof subsequences_chain(candidate, kept, items)
+    (kept, end, last_cut) = (candidate, from, from)
+  }
+
+  kept
+}
+
+// Where the longest run begins that can be cut from just before `end`.
+fn longest_cut<T: Copy + Owned>(items: [T], end: Size, holds: pure fn([T]) -> Bool) -> Size? {
+  require end <= items.size
+  claim if result is some(from) { from < end and holds(without(items, from, end)) }
+
+  for from in max(end - longest_turn, 0)..end - 1 {
+    if holds(without(items, from, end)) { return from }
+  }
+
+  none
+}
+
+// For each text that several items have, cuts the last of those, up to `longest_turn` at a time.
+fn cut_alike<T: Copy + Owned>(
+  items: [T],
+  text_of: pure fn(T) -> Text,
+  holds: pure fn([T]) -> Bool,
+) -> List<T> {
+  claim result.size <= items.size and is_subsequence(result, items)
+  claim if result.size == items.size { identical(result, items) } else { holds(result) }
+
+  var counts = Map<Text, Int>(), kept = copy items
+  for item in items { counts.increment(text_of(item)) }
+
+  for text, count in counts {
+    invariant if kept.size == items.size { identical(kept, items) } else { holds(kept) }
+
+    if count == 1 { continue }
+    shorter = cut_matching(kept, item => text_of(item) == text, holds)
+    proof subsequences_chain(shorter, kept, items)
+    kept = shorter
+  }
+
+  kept
+}
+
+fn cut_matching<T: Copy + Owned>(
+  items: [T],
+  matches: pure fn(T) -> Bool,
+  holds: pure fn([T]) -> Bool,
+) -> List<T> {
+  claim result.size <= items.size and is_subsequence(result, items)
+  claim if result.size == items.size { identical(result, items) } else { holds(result) }
+
+  var kept = copy items, candidate = copy items
+  for at in reverse 0..items.size {
+    invariant if kept.size == items.size { identical(kept, items) } else { holds(kept) }
+    invariant is_subsequence(candidate, items) and at <= candidate.size
+
+    if not matches(items[at]) { continue }
+    proof cut_is_subsequence(candidate, at, at + 1)
+    proof subsequences_chain(without(candidate, at, at + 1), candidate, items)
+    candidate = without(candidate, at, at + 1)
+    if holds(candidate) { kept = candidate }
+    if kept.size - candidate.size == longest_turn { break }
   }
 
   kept

@@ -19,13 +19,23 @@ fn reduce_steps<World: System>(
 
   // With nothing to renumber, each try makes one list and not two.
   if variations.is_empty() {
-    return (reduce(script, actions => leaks(original, changed, viewer, actions, [])), [])
+    needed = reduce_with_turns(
+      script,
+      action => "{action}",
+      actions => leaks(original, changed, viewer, actions, []),
+    )
+
+    return (needed, [])
   }
 
   all_steps = List.filled_by(script.size, at => at + 1)
-  kept = reduce(all_steps, steps => {
-    leaks(original, changed, viewer, actions_of(script, steps), renumber(variations, steps))
-  })
+  kept = reduce_with_turns(
+    all_steps,
+    step => "{script[step - 1]}",
+    steps => {
+      leaks(original, changed, viewer, actions_of(script, steps), renumber(variations, steps))
+    },
+  )
 
   (actions, moved) = (actions_of(script, kept), renumber(variations, kept))
   proof kept_steps_rise(kept, all_steps)

@@ -217,7 +217,8 @@ test "the machines reach every verdict, and leaks and mistakes with each mix of 
     wanted.extend(["leak, with {size}", "not hidden, with {size}"])
   }
 
-  kinds = Set.of(List.filled_by(3000, seed => expect_agreement(u64(seed), :fail_check)))
+  // Only about one machine in this many has a leak that needs two variations.
+  kinds = Set.of(List.filled_by(10_000, seed => expect_agreement(u64(seed), :fail_check)))
   expect wanted.filter(kind => not kinds.has(kind)) == []
 }
 
