@@ -17,44 +17,117 @@ fn leaking_matches<World: System>(
 
   claim if is_offered_leak(start, wanted, viewer, script, variations) { result.size > 0 }
 
-  offered_matches(start, [], wanted, viewer)
+  offered_matches(start, wanted, viewer)
     .filter(changes => leaks(start, vary(start, changes), viewer, script, variations))
 }
 
-// The sequences of changes on offer that begin with `begun`, and print as `wanted` does. There's
-// seldom more than one. They're matched by their text, since == wouldn't find one that holds a NaN.
+// The sequences of changes on offer that print as `wanted` does. There's seldom more than one.
+// They're matched by their text, since == wouldn't find a change that holds a NaN.
 fn offered_matches<World: System>(
+  start: World,
+  wanted: [World.Change],
+  viewer: World.Viewer,
+) -> List<List<World.Change>> {
+  claim every changes in result {
+    is_on_offer(start, changes, viewer) and texts_of(changes) == texts_of(wanted)
+  }
+
+  claim if is_on_offer(start, wanted, viewer) { is_among(wanted, result) }
+
+  var matches: List<List<World.Change>> = [[]]
+  while matches.any(begun => begun.size < wanted.size) {
+    invariant every begun in matches { begins_a_match(begun, start, wanted, viewer) }
+    invariant if is_on_offer(start, wanted, viewer) {
+      any begun in matches { is_prefix(begun, wanted) }
+    }
+
+    var longer = List<List<World.Change>>()
+    for done, begun in matches {
+      invariant every changes in longer { begins_a_match(changes, start, wanted, viewer) }
+      invariant if is_on_offer(start, wanted, viewer) {
+        (any changes in longer { is_prefix(changes, wanted) })
+          or any at in done..matches.size { is_prefix(matches[at], wanted) }
+      }
+
+      longer.append(match_further(start, begun, wanted, viewer))
+    }
+
+    matches = longer
+  }
+
+  matches
+}
+
+// Carries a match on to its end, or until there isn't just one offer that prints as is wanted. It
+// then ends with each that does. One world is carried along, so no change is made twice.
+fn match_further<World: System>(
   start: World,
   begun: [World.Change],
   wanted: [World.Change],
   viewer: World.Viewer,
 ) -> List<List<World.Change>> {
-  proved require begun.size <= wanted.size and is_on_offer(start, begun, viewer)
-  proved require texts_of(begun) == texts_of(wanted[..begun.size])
-  decreases wanted.size - begun.size
-
-  claim every changes in result {
-    is_on_offer(start, changes, viewer) and texts_of(changes) == texts_of(wanted)
+  proved require begins_a_match(begun, start, wanted, viewer)
+  claim every changes in result { begins_a_match(changes, start, wanted, viewer) }
+  claim if is_on_offer(start, wanted, viewer) and is_prefix(begun, wanted) {
+    any changes in result { is_prefix(changes, wanted) }
   }
 
-  claim if is_on_offer(start, wanted, viewer) and identical(begun, wanted[..begun.size]) {
-    is_among(wanted, result)
-  }
-
-  // One world is carried along, since replaying the changes at each of them would be quadratic.
   var world = vary(start, begun), made = copy begun
   for at in begun.size..wanted.size {
+    invariant made.size == at and identical(world, varied(start, made))
+    invariant begins_a_match(made, start, wanted, viewer)
+    invariant if is_on_offer(start, wanted, viewer) and is_prefix(begun, wanted) {
+      identical(made, wanted[..at])
+    }
+
     text = "{wanted[at]}"
     offers = world.hidden_changes(viewer).filter(offer => "{offer}" == text)
-    if offers.size != 1 {
-      return offers.flat_map(offer => offered_matches(start, made + [offer], wanted, viewer))
+    prove every offer in offers { begins_a_match(made + [offer], start, wanted, viewer) } by {
+      match_goes_on(made, offer, start, wanted, viewer)
     }
+
+    prove if is_on_offer(start, wanted, viewer) and is_prefix(begun, wanted) {
+      is_among(wanted[at], offers)
+    }
+
+    if offers.size != 1 { return offers.map(offer => made + [offer]) }
 
     world.apply(offers[0])
     made.push(offers[0])
   }
 
   [made]
+}
+
+// Whether these changes are on offer, and print as the first of `wanted` do.
+spec fn begins_a_match<World: System>(
+  changes: [World.Change],
+  start: World,
+  wanted: [World.Change],
+  viewer: World.Viewer,
+) -> Bool {
+  opaque
+
+  changes.size <= wanted.size
+    and is_on_offer(start, changes, viewer)
+    and texts_of(changes) == texts_of(wanted[..changes.size])
+}
+
+spec fn is_prefix<T: Exact>(short: [T], long: [T]) -> Bool {
+  short.size <= long.size and identical(short, long[..short.size])
+}
+
+proof fn match_goes_on<World: System>(
+  made: [World.Change],
+  offer: World.Change,
+  start: World,
+  wanted: [World.Change],
+  viewer: World.Viewer,
+) {
+  require made.size < wanted.size and begins_a_match(made, start, wanted, viewer)
+  require is_among(offer, varied(start, made).hidden_changes(viewer))
+  require text_of(offer) == text_of(wanted[made.size])
+  claim begins_a_match(made + [offer], start, wanted, viewer)
 }
 
 proof fn texts_are_subsequence<Change: Shown>(short: [Change], long: [Change]) {
