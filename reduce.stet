@@ -76,6 +76,7 @@ fn sweep<T: Copy + Owned>(items: [T], width: Size, holds: pure fn([T]) -> Bool) 
   var kept = copy items, end = items.size, good_width = width, misses = 0
   while end > 0 {
     invariant if kept.size == items.size { identical(kept, items) } else { holds(kept) }
+    invariant good_width >= width and if width == 1 { good_width == 1 }
     invariant if kept.size == items.size and width == 1 {
       every at in end..items.size { not holds(without(items, at, at + 1)) }
     }
@@ -180,6 +181,7 @@ fn cut_alike<T: Copy + Owned>(
   kept
 }
 
+// Leaves out one more matching item at a time, from the end, and keeps each list that holds.
 fn cut_matching<T: Copy + Owned>(
   items: [T],
   matches: pure fn(T) -> Bool,
