@@ -210,7 +210,7 @@ No single step, data change or variation can be dropped from a leak. Reducing al
 That isn't always the shortest script. Needless steps may stay:
 - if more than 32 have to go together, as in a larger ring;
 - if they print differently, and a step that has to stay lies among them;
-- if more than 128 steps are left. So that a long leak doesn't take many times longer, it may get just one pass from its end, which stops trying steps in a row once 128 running have had to stay. Actions that print alike are still tried.
+- if more than 128 steps are left. So that a long leak doesn't take many times longer, it may get just one pass from its end, which stops trying runs once 128 steps in a row have had to stay. Actions that print alike are still tried.
 
 Reducing takes about n × n steps if n actions or n data changes have to stay, or if n actions can only go one at a time. It can take more if they only go in one order.
 
@@ -250,12 +250,12 @@ A viewer's *pairs* are all those with up to `max_changes` of the changes that yo
 - They suppose that your members return, and only cover a check that returns or fails. They don't say that it ends, that it never panics, or how long it takes.
 
 ## What's only tested
-- The printed report, and which viewer and changes a `NotHidden` names.
+- The printed report, the order of `require_clean`'s failure, and which viewer and changes a `NotHidden` names.
 - `Outcome.observation` and `error_observation`. tests/sent.tests tries them on drawn standard errors, and tests/served.tests compares them with what the standard server sends, for every cause and source.
 - That a leak's variations are in the order of their steps, and are some of the first leaking pair's.
 - The defaults: `max_changes = 2`, `when_not_hidden = :fail_check`, and no facts, observations or variations for the optional members.
 - A check of 2,550 pairs, and the reducing of a script of 100,000 actions, in test/large.stet. test/large_varied.stet does both with variations, for 125,752 pairs, and sets aside 93,875 in another check.
-- That steps are dropped together. tests/ring.tests tries every ring of up to 32 workers, and 100,000 requests in the largest.
+- That steps are dropped together. tests/ring.tests tries every ring of up to 32 workers, and 100,000 requests in the largest. reduce.stet proves that no run of up to 32 items can go from a reduced list of up to 128, but no claim says that of a leak's steps.
 - The reducing of a leak that needs 2,000 data changes, in tests/quota.tests.
 
 tests/model.tests and tests/varied_model.tests also compare `check` and `compare` with plain models on random state machines, in case a claim shares a mistake with the code.

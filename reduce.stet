@@ -20,6 +20,13 @@ pub fn reduce_with_turns<T: Copy + Owned>(
   claim result.size <= items.size and is_subsequence(result, items)
   claim if result.size == items.size { identical(result, items) } else { holds(result) }
 
+  // These are README.md's limits, so they don't follow the constants.
+  claim if result.size <= 128 {
+    every end in 0..=result.size {
+      every from in max(end - 32, 0)..end - 1 { not holds(without(result, from, end)) }
+    }
+  }
+
   var kept = reduce(items, holds)
   loop {
     decreases kept.size
@@ -126,9 +133,24 @@ fn cut_at_random<T: Copy + Owned>(items: [T], holds: pure fn([T]) -> Bool) -> Li
 fn cut_runs<T: Copy + Owned>(items: [T], holds: pure fn([T]) -> Bool) -> List<T> {
   claim result.size <= items.size and is_subsequence(result, items)
   claim if result.size == items.size { identical(result, items) } else { holds(result) }
+  claim if result.size == items.size and items.size <= patience {
+    every last in 0..=items.size {
+      every first in max(last - longest_turn, 0)..last - 1 {
+        not holds(without(items, first, last))
+      }
+    }
+  }
 
   var kept = copy items, end = items.size, last_cut = items.size
   while end >= 2 and last_cut - end < patience {
+    invariant if kept.size == items.size {
+      every last in end + 1..=items.size {
+        every first in max(last - longest_turn, 0)..last - 1 {
+          not holds(without(items, first, last))
+        }
+      }
+    }
+
     invariant if kept.size == items.size { identical(kept, items) } else { holds(kept) }
 
     from = longest_cut(kept, end, holds) else {
@@ -148,7 +170,11 @@ fn cut_runs<T: Copy + Owned>(items: [T], holds: pure fn([T]) -> Bool) -> List<T>
 // Where the longest run begins that can be cut from just before `end`.
 fn longest_cut<T: Copy + Owned>(items: [T], end: Size, holds: pure fn([T]) -> Bool) -> Size? {
   require end <= items.size
-  claim if result is some(from) { from < end and holds(without(items, from, end)) }
+  claim if result is some(from) {
+    from < end and holds(without(items, from, end))
+  } else {
+    every first in max(end - longest_turn, 0)..end - 1 { not holds(without(items, first, end)) }
+  }
 
   for from in max(end - longest_turn, 0)..end - 1 {
     if holds(without(items, from, end)) { return from }
