@@ -36,6 +36,7 @@ fn offered_matches<World: System>(
 
   var matches: List<List<World.Change>> = [[]]
   while matches.any(begun => begun.size < wanted.size) {
+    // Each of these may still become a match, and one leads to `wanted` itself if that's on offer.
     invariant every begun in matches { begins_a_match(begun, start, wanted, viewer) }
     invariant if is_on_offer(start, wanted, viewer) {
       any begun in matches { is_prefix(begun, wanted) }
@@ -43,7 +44,6 @@ fn offered_matches<World: System>(
 
     var longer = List<List<World.Change>>()
     for done, begun in matches {
-      invariant every changes in longer { begins_a_match(changes, start, wanted, viewer) }
       invariant if is_on_offer(start, wanted, viewer) {
         (any changes in longer { is_prefix(changes, wanted) })
           or any at in done..matches.size { is_prefix(matches[at], wanted) }

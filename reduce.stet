@@ -196,8 +196,6 @@ fn cut_alike<T: Copy + Owned>(
   for item in items { counts.increment(text_of(item)) }
 
   for text, count in counts {
-    invariant if kept.size == items.size { identical(kept, items) } else { holds(kept) }
-
     if count == 1 { continue }
     shorter = cut_matching(kept, item => text_of(item) == text, holds)
     proof subsequences_chain(shorter, kept, items)
@@ -218,7 +216,6 @@ fn cut_matching<T: Copy + Owned>(
 
   var kept = copy items, candidate = copy items
   for at in reverse 0..items.size {
-    invariant if kept.size == items.size { identical(kept, items) } else { holds(kept) }
     invariant is_subsequence(candidate, items) and at <= candidate.size
 
     if not matches(items[at]) { continue }
