@@ -212,7 +212,7 @@ That isn't always the shortest script. Needless steps may stay:
 - if they print differently, and a step that has to stay lies among them;
 - if more than 128 steps are left. So that a long leak doesn't take many times longer, it may get just one pass from its end, which stops trying runs once 128 steps in a row have had to stay. Actions that print alike are still tried.
 
-Reducing takes about n × n steps if n actions or n data changes have to stay, or if n actions can only go one at a time. It can take more if they only go in one order.
+Reducing takes about n × n steps if n actions or n data changes have to stay, or if n actions can only go one at a time. It can take more if they only go in one order. Looking for steps that go together adds about 4,000 runs of a long reduced script, and at most one more for each of its actions.
 
 ## What's proved
 These are proved for any system in which `==` means identical, and for one system of floats, in test/floats.stet. Other systems with floats, Maps, Sets or an `==` of their own are only tested.
