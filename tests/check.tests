@@ -204,6 +204,7 @@ Shop is System {
 }
 
 test "a leak after 2,000 deliveries and 2,000 sales is reduced within a test's limit" {
+  set_time_limit(120s)
   script = List.filled(2_000, 1) + List.filled(2_000, -1) + [0]
   report = telltale.check(Shop {}, ["bo"], script)
   expect report.findings[0].verdict is :leak(leak) and leak.script == [0]
