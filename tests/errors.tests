@@ -107,6 +107,24 @@ test "a header reads as it's sent" {
   expect observed(in_use(:key_conflict)) == :error(`409, message "in use", key conflict`)
 }
 
+test "only a 409 reads as already done" {
+  expect observed(error.from_cause(409, "in use", :already_done))
+    == :error(`409, message "in use", already done`)
+  expect observed(error.from_cause(404, "in use", :already_done)) == :error(`404, message "in use"`)
+}
+
+test "a wait reads as not for a write, if a peer timed out" {
+  expect observed(error.with_source(sorry(503, :timed_out), :peer))
+    == :error(`503, message "sorry", retry after 1s unless it's a write`)
+}
+
+test "a 507's public message reads differently if it was set as the client message" {
+  no_room = error.new(507, "no room")
+  expect observed(no_room) == :error(`507, message "it failed"`)
+  expect observed(error.with_client_message(no_room, "it failed"))
+    == :error(`507, message "it failed" in those words`)
+}
+
 test "another problem, or another kind of problem, is a leak" {
   name = Problem { field: "name" }
   expect leaks_at_private(bad_form([name]), bad_form([name, Problem { field: "email" }]))
