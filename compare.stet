@@ -85,7 +85,7 @@ inline fn run_in_step<World: System>(
     invariant observations == count_seen(original, viewer, script, done + 1)
 
     seen_left = advance(edit left, viewer, action)
-    (seen_right, refusal) = match variation_at(variations, done + 1) {
+    (seen_right, refusal) = match find_variation(variations, done + 1) {
       some(variation) => try_variation(edit right, viewer, action, variation)
       none => (advance(edit right, viewer, action), none)
     }

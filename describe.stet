@@ -79,7 +79,7 @@ Leak<World> is Shown {
     var lines: List<Text> = ["  hidden change: {describe_changes(@changes, @variations)}"]
     for step in 0..=@step {
       lines.push(if step == 0 { "  0. at the start" } else { "  {step}. {@script[step - 1]}" })
-      match variation_at(@variations, step) {
+      match find_variation(@variations, step) {
         some(:left_out) => lines.push("       varied:   left out")
         some(:replaced(action)) => lines.push("       varied:   replaced with {action}")
         none => {}

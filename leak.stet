@@ -34,14 +34,14 @@ fn reduce_leak<World: System>(
   script: [World.Action],
   variations: [VariedStep<World.Action>],
 ) -> Leak<World> {
-  proved require is_offered_leak(start, changes, viewer, script, variations)
-  proved require are_listed<World>(variations, viewer, script)
+  proved require changes_are_offered_and_leak(start, changes, viewer, script, variations)
+  proved require are_variations_offered<World>(variations, viewer, script)
   claim identical(result.original.start, start) and identical(result.viewer, viewer)
   claim result.is_real() and result.is_reduced()
   claim is_subsequence(result.script, script)
   claim is_subsequence(texts_of(result.changes), texts_of(changes))
-  claim is_on_offer(start, result.changes, viewer)
-  claim are_listed<World>(result.variations, viewer, result.script)
+  claim are_changes_offered(start, result.changes, viewer)
+  claim are_variations_offered<World>(result.variations, viewer, result.script)
 
   proof cut_is_subsequence(texts_of(changes), 0, 0)
 
@@ -49,8 +49,10 @@ fn reduce_leak<World: System>(
   var kept_changes = copy changes, kept_script = copy script, kept_variations = copy variations
   loop {
     // What's kept is always on offer and leaks, so it has a match, and the panic can't happen.
-    invariant is_offered_leak(start, kept_changes, viewer, kept_script, kept_variations)
-    invariant are_listed<World>(kept_variations, viewer, kept_script)
+    invariant changes_are_offered_and_leak(
+      start, kept_changes, viewer, kept_script, kept_variations,
+    )
+    invariant are_variations_offered<World>(kept_variations, viewer, kept_script)
 
     // Things are only ever left out.
     invariant is_subsequence(kept_script, script)
@@ -58,7 +60,7 @@ fn reduce_leak<World: System>(
     decreases kept_changes.size + kept_variations.size
 
     spec script_before = kept_script
-    changed = vary(start, kept_changes)
+    changed = make_changes(start, kept_changes)
     (kept_script, kept_variations) =
       reduce_steps(start, changed, viewer, kept_script, kept_variations)
     proof subsequences_chain(kept_script, script_before, script)
@@ -71,7 +73,7 @@ fn reduce_leak<World: System>(
     }
 
     // Leaving out a change alters what's on offer after it, and `apply` is promised only what is.
-    // So the rest are looked up again among the offers.
+    // So the rest are looked up again among the changes on offer.
     fewer =
       reduce(kept_changes, rest => leaks_through(start, rest, viewer, kept_script, kept_variations))
     offered = leaking_matches(start, fewer, viewer, kept_script, kept_variations)[0]
@@ -114,7 +116,7 @@ fn leaks_through<World: System>(
   script: [World.Action],
   variations: [VariedStep<World.Action>],
 ) -> Bool {
-  claim if is_offered_leak(start, changes, viewer, script, variations) { result }
+  claim if changes_are_offered_and_leak(start, changes, viewer, script, variations) { result }
 
   not leaking_matches(start, changes, viewer, script, variations).is_empty()
 }

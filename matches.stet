@@ -1,4 +1,4 @@
-// Finding changes again among a world's offers, once an earlier one has been left out.
+// Finding data changes again among those on offer, once an earlier one has been left out.
 
 part of telltale
 
@@ -11,14 +11,16 @@ fn leaking_matches<World: System>(
   variations: [VariedStep<World.Action>],
 ) -> List<List<World.Change>> {
   claim every changes in result {
-    is_offered_leak(start, changes, viewer, script, variations)
+    changes_are_offered_and_leak(start, changes, viewer, script, variations)
       and texts_of(changes) == texts_of(wanted)
   }
 
-  claim if is_offered_leak(start, wanted, viewer, script, variations) { result.size > 0 }
+  claim if changes_are_offered_and_leak(start, wanted, viewer, script, variations) {
+    result.size > 0
+  }
 
   offered_matches(start, wanted, viewer)
-    .filter(changes => leaks(start, vary(start, changes), viewer, script, variations))
+    .filter(changes => leaks(start, make_changes(start, changes), viewer, script, variations))
 }
 
 // The sequences of changes on offer that print as `wanted` does. There's seldom more than one.
@@ -29,22 +31,22 @@ fn offered_matches<World: System>(
   viewer: World.Viewer,
 ) -> List<List<World.Change>> {
   claim every changes in result {
-    is_on_offer(start, changes, viewer) and texts_of(changes) == texts_of(wanted)
+    are_changes_offered(start, changes, viewer) and texts_of(changes) == texts_of(wanted)
   }
 
-  claim if is_on_offer(start, wanted, viewer) { is_among(wanted, result) }
+  claim if are_changes_offered(start, wanted, viewer) { is_among(wanted, result) }
 
   var matches: List<List<World.Change>> = [[]]
   while matches.any(begun => begun.size < wanted.size) {
     // Each of these may still become a match, and one leads to `wanted` itself if that's on offer.
     invariant every begun in matches { begins_a_match(begun, start, wanted, viewer) }
-    invariant if is_on_offer(start, wanted, viewer) {
+    invariant if are_changes_offered(start, wanted, viewer) {
       any begun in matches { is_prefix(begun, wanted) }
     }
 
     var longer = List<List<World.Change>>()
     for done, begun in matches {
-      invariant if is_on_offer(start, wanted, viewer) {
+      invariant if are_changes_offered(start, wanted, viewer) {
         (any changes in longer { is_prefix(changes, wanted) })
           or any at in done..matches.size { is_prefix(matches[at], wanted) }
       }
@@ -58,7 +60,7 @@ fn offered_matches<World: System>(
   matches
 }
 
-// Carries a match on to its end, or until there isn't just one offer that prints as is wanted. It
+// Carries a match on to its end, or until there isn't just one change that prints as is wanted. It
 // then ends with each that does. One world is carried along, so no change is made twice.
 fn match_further<World: System>(
   start: World,
@@ -68,32 +70,32 @@ fn match_further<World: System>(
 ) -> List<List<World.Change>> {
   proved require begins_a_match(begun, start, wanted, viewer)
   claim every changes in result { begins_a_match(changes, start, wanted, viewer) }
-  claim if is_on_offer(start, wanted, viewer) and is_prefix(begun, wanted) {
+  claim if are_changes_offered(start, wanted, viewer) and is_prefix(begun, wanted) {
     any changes in result { is_prefix(changes, wanted) }
   }
 
-  var world = vary(start, begun), made = copy begun
+  var world = make_changes(start, begun), made = copy begun
   for at in begun.size..wanted.size {
-    invariant made.size == at and identical(world, varied(start, made))
+    invariant made.size == at and identical(world, world_after_changes(start, made))
     invariant begins_a_match(made, start, wanted, viewer)
-    invariant if is_on_offer(start, wanted, viewer) and is_prefix(begun, wanted) {
+    invariant if are_changes_offered(start, wanted, viewer) and is_prefix(begun, wanted) {
       identical(made, wanted[..at])
     }
 
     text = "{wanted[at]}"
-    offers = world.hidden_changes(viewer).filter(offer => "{offer}" == text)
-    prove every offer in offers { begins_a_match(made + [offer], start, wanted, viewer) } by {
-      match_goes_on(made, offer, start, wanted, viewer)
+    alike = world.hidden_changes(viewer).filter(change => "{change}" == text)
+    prove every change in alike { begins_a_match(made + [change], start, wanted, viewer) } by {
+      match_goes_on(made, change, start, wanted, viewer)
     }
 
-    prove if is_on_offer(start, wanted, viewer) and is_prefix(begun, wanted) {
-      is_among(wanted[at], offers)
+    prove if are_changes_offered(start, wanted, viewer) and is_prefix(begun, wanted) {
+      is_among(wanted[at], alike)
     }
 
-    if offers.size != 1 { return offers.map(offer => made + [offer]) }
+    if alike.size != 1 { return alike.map(change => made + [change]) }
 
-    world.apply(offers[0])
-    made.push(offers[0])
+    world.apply(alike[0])
+    made.push(alike[0])
   }
 
   [made]
@@ -109,7 +111,7 @@ spec fn begins_a_match<World: System>(
   opaque
 
   changes.size <= wanted.size
-    and is_on_offer(start, changes, viewer)
+    and are_changes_offered(start, changes, viewer)
     and texts_of(changes) == texts_of(wanted[..changes.size])
 }
 
@@ -119,15 +121,15 @@ spec fn is_prefix<T: Exact>(short: [T], long: [T]) -> Bool {
 
 proof fn match_goes_on<World: System>(
   made: [World.Change],
-  offer: World.Change,
+  change: World.Change,
   start: World,
   wanted: [World.Change],
   viewer: World.Viewer,
 ) {
   require made.size < wanted.size and begins_a_match(made, start, wanted, viewer)
-  require is_among(offer, varied(start, made).hidden_changes(viewer))
-  require text_of(offer) == text_of(wanted[made.size])
-  claim begins_a_match(made + [offer], start, wanted, viewer)
+  require is_among(change, world_after_changes(start, made).hidden_changes(viewer))
+  require text_of(change) == text_of(wanted[made.size])
+  claim begins_a_match(made + [change], start, wanted, viewer)
 }
 
 proof fn texts_are_subsequence<Change: Shown>(short: [Change], long: [Change]) {

@@ -7,8 +7,8 @@ spec fn Pair.size(self) -> Int { @changes.size + @variations.size }
 
 // Whether a pair's changes are all on offer for this viewer, with at most one at each step.
 spec fn Pair.is_offered(self, start: World, viewer: World.Viewer, script: [World.Action]) -> Bool {
-  is_on_offer(start, @changes, viewer)
-    and are_listed<World>(@variations, viewer, script)
+  are_changes_offered(start, @changes, viewer)
+    and are_variations_offered<World>(@variations, viewer, script)
     and every at in 1..@variations.size { @variations[at - 1].step < @variations[at].step }
 }
 
@@ -30,43 +30,46 @@ spec fn pairs_of<World: System>(
   size: Int,
 ) -> List<Pair<World>> {
   if size <= 0 { return [Pair {}] }
-  offers = variations_of<World>(viewer, script)
-  extensions_of_all(start, pairs_of(start, viewer, script, size - 1), viewer, offers)
+  variations = variations_offered_in<World>(viewer, script)
+  extensions_of_all(start, pairs_of(start, viewer, script, size - 1), viewer, variations)
 }
 
 spec fn extensions_of_all<World: System>(
   start: World,
   pairs: [Pair<World>],
   viewer: World.Viewer,
-  offers: [VariedStep<World.Action>],
+  variations: [VariedStep<World.Action>],
 ) -> List<Pair<World>> {
   last = pairs.last() else return []
-  extensions_of_all(start, pairs[..pairs.size - 1], viewer, offers)
-    + extensions(start, last, viewer, offers)
+  extensions_of_all(start, pairs[..pairs.size - 1], viewer, variations)
+    + extensions(start, last, viewer, variations)
 }
 
 spec fn extensions<World: System>(
   start: World,
   earlier: Pair<World>,
   viewer: World.Viewer,
-  offers: [VariedStep<World.Action>],
+  variations: [VariedStep<World.Action>],
 ) -> List<Pair<World>> {
   opaque
 
   if earlier.variations.last() is some(last) {
-    return earlier.followed_by_each(later_than(last.step, offers))
+    return earlier.followed_by_each(later_than(last.step, variations))
   }
 
-  changes = offers_of(varied(start, earlier.changes), viewer) else []
-  changes.map(change => earlier.with_change(change)) + earlier.followed_by_each(offers)
+  changes = changes_offered_in(world_after_changes(start, earlier.changes), viewer) else []
+  changes.map(change => earlier.with_change(change)) + earlier.followed_by_each(variations)
 }
 
-spec fn later_than<Action>(step: Int, offers: [VariedStep<Action>]) -> List<VariedStep<Action>> {
-  offers.filter(offer => offer.step > step)
+spec fn later_than<Action>(
+  step: Int,
+  variations: [VariedStep<Action>],
+) -> List<VariedStep<Action>> {
+  variations.filter(varied => varied.step > step)
 }
 
-spec fn Pair.followed_by_each(self, offers: [VariedStep<World.Action>]) -> List<Pair<World>> {
-  offers.map(offer => @with_variation(offer))
+spec fn Pair.followed_by_each(self, variations: [VariedStep<World.Action>]) -> List<Pair<World>> {
+  variations.map(varied => @with_variation(varied))
 }
 
 // A proof's lists have no limit, but a Pair's are code's, which never get this long.
@@ -76,29 +79,29 @@ spec fn Pair.with_change(self, change: World.Change) -> Pair<World> {
   if @changes.size < most_items { Pair { ..self, changes: @changes + [change] } } else { self }
 }
 
-spec fn Pair.with_variation(self, offer: VariedStep<World.Action>) -> Pair<World> {
+spec fn Pair.with_variation(self, varied: VariedStep<World.Action>) -> Pair<World> {
   if @variations.size < most_items {
-    Pair { ..self, variations: @variations + [offer] }
+    Pair { ..self, variations: @variations + [varied] }
   } else {
     self
   }
 }
 
-// Every variation that's listed for one of the script's actions.
-spec fn variations_of<World: System>(
+// Every variation that's on offer for one of the script's actions.
+spec fn variations_offered_in<World: System>(
   viewer: World.Viewer,
   script: [World.Action],
 ) -> List<VariedStep<World.Action>> {
   if script.size == 0 or script.size > most_items { return [] }
-  listed = listed_for<World>(viewer, script[script.size - 1]) else []
-  variations_of<World>(viewer, script[..script.size - 1])
-    + listed.map(variation => VariedStep { step: script.size, variation })
+  of_action = variations_offered_for<World>(viewer, script[script.size - 1]) else []
+  variations_offered_in<World>(viewer, script[..script.size - 1])
+    + of_action.map(variation => VariedStep { step: script.size, variation })
 }
 
 // Whether a variation leaves its action out, or replaces it with one that prints differently.
-spec fn is_another_action<Action: Shown>(offer: VariedStep<Action>, script: [Action]) -> Bool {
-  :replaced(action) = offer.variation else return true
-  script.get(offer.step - 1) is some(written) and text_of(action) != text_of(written)
+spec fn is_another_action<Action: Shown>(varied: VariedStep<Action>, script: [Action]) -> Bool {
+  :replaced(action) = varied.variation else return true
+  script.get(varied.step - 1) is some(written) and text_of(action) != text_of(written)
 }
 
 // A pair that's the same has the step from which it really differs.
@@ -115,7 +118,7 @@ spec fn endings_of<World: System>(
 }
 
 spec fn Pair.ending(self, start: World, viewer: World.Viewer, script: [World.Action]) -> Ending? {
-  ending_of(start, varied(start, @changes), viewer, script, @variations)
+  ending_of(start, world_after_changes(start, @changes), viewer, script, @variations)
 }
 
 // The first of these pairs that leaks.
@@ -165,18 +168,18 @@ spec fn Counts.tallies(self, endings: [Ending?], before: Counts) -> Bool {
 // These are ordinary functions with optional results, which a proof takes to be none if the call
 // doesn't return. That lets a recursion or a `map` use them. No code calls them.
 
-fn offers_of<World: System>(world: World, viewer: World.Viewer) -> List<World.Change>? {
+fn changes_offered_in<World: System>(world: World, viewer: World.Viewer) -> List<World.Change>? {
   world.hidden_changes(viewer)
 }
 
-fn listed_for<World: System>(
+fn variations_offered_for<World: System>(
   viewer: World.Viewer,
   action: World.Action,
 ) -> List<Variation<World.Action>>? {
   World.variations(viewer, action)
 }
 
-fn text_of<Change: Shown>(change: Change) -> Text? { "{change}" }
+fn text_of<T: Shown>(value: T) -> Text? { "{value}" }
 
 fn ending_of<World: System>(
   start: World,

@@ -9,22 +9,22 @@ type Pair<World: System> {
 }
 
 // Every variation of the script's actions, by step and then as they're listed.
-fn offered_variations<World: System>(
+fn gather_variations<World: System>(
   viewer: World.Viewer,
   script: [World.Action],
 ) -> List<VariedStep<World.Action>> {
-  claim identical(result, variations_of<World>(viewer, script))
+  claim identical(result, variations_offered_in<World>(viewer, script))
 
-  var offers = List<VariedStep<World.Action>>()
+  var variations = List<VariedStep<World.Action>>()
   for done, action in script {
     // The order is kept, since it settles which leak is reported.
-    invariant identical(offers, variations_of<World>(viewer, script[..done]))
+    invariant identical(variations, variations_offered_in<World>(viewer, script[..done]))
 
-    listed = World.variations(viewer, action)
-    offers.append(listed.map(variation => VariedStep { step: done + 1, variation }))
+    of_action = World.variations(viewer, action)
+    variations.append(of_action.map(variation => VariedStep { step: done + 1, variation }))
   }
 
-  offers
+  variations
 }
 
 // Follows each pair's changes with each one that can come next.
@@ -32,16 +32,16 @@ fn extend_all<World: System>(
   start: World,
   pairs: [Pair<World>],
   viewer: World.Viewer,
-  offers: [VariedStep<World.Action>],
+  variations: [VariedStep<World.Action>],
 ) -> List<Pair<World>> {
-  claim identical(result, extensions_of_all(start, pairs, viewer, offers))
+  claim identical(result, extensions_of_all(start, pairs, viewer, variations))
 
   var longer = List<Pair<World>>()
   for done, earlier in pairs {
     // The order is kept, so the pairs are run in the order that the claims list them.
-    invariant identical(longer, extensions_of_all(start, pairs[..done], viewer, offers))
+    invariant identical(longer, extensions_of_all(start, pairs[..done], viewer, variations))
 
-    longer.append(extend(start, earlier, viewer, offers))
+    longer.append(extend(start, earlier, viewer, variations))
   }
 
   longer
@@ -53,34 +53,34 @@ fn extend<World: System>(
   start: World,
   earlier: Pair<World>,
   viewer: World.Viewer,
-  offers: [VariedStep<World.Action>],
+  variations: [VariedStep<World.Action>],
 ) -> List<Pair<World>> {
-  claim identical(result, extensions(start, earlier, viewer, offers))
+  claim identical(result, extensions(start, earlier, viewer, variations))
 
   if earlier.variations.last() is some(last) {
-    return with_each_variation(earlier, offers.filter(offer => offer.step > last.step))
+    return with_each_variation(earlier, variations.filter(varied => varied.step > last.step))
   }
 
-  changes = vary(start, earlier.changes).hidden_changes(viewer)
+  changes = make_changes(start, earlier.changes).hidden_changes(viewer)
   changes.map(change => Pair<World> { changes: earlier.changes + [change] })
-    + with_each_variation(earlier, offers)
+    + with_each_variation(earlier, variations)
 }
 
 fn with_each_variation<World: System>(
   earlier: Pair<World>,
-  offers: [VariedStep<World.Action>],
+  variations: [VariedStep<World.Action>],
 ) -> List<Pair<World>> {
-  claim identical(result, earlier.followed_by_each(offers))
+  claim identical(result, earlier.followed_by_each(variations))
 
-  offers.map(offer => Pair<World> {
+  variations.map(varied => Pair<World> {
     changes: earlier.changes,
-    variations: earlier.variations + [offer],
+    variations: earlier.variations + [varied],
   })
 }
 
 // The world that a sequence of data changes leads to.
-fn vary<World: System>(start: World, changes: [World.Change]) -> World {
-  claim identical(result, varied(start, changes))
+fn make_changes<World: System>(start: World, changes: [World.Change]) -> World {
+  claim identical(result, world_after_changes(start, changes))
 
   var world = copy start
   for change in changes { world.apply(change) }

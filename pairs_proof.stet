@@ -2,31 +2,34 @@
 
 part of telltale
 
-proof fn variations_are_listed<World: System>(viewer: World.Viewer, script: [World.Action]) {
+proof fn gathered_variations_are_offered<World: System>(
+  viewer: World.Viewer,
+  script: [World.Action],
+) {
   decreases script.size
-  claim are_listed<World>(variations_of<World>(viewer, script), viewer, script)
+  claim are_variations_offered<World>(variations_offered_in<World>(viewer, script), viewer, script)
 
   if script.size > 0 {
-    variations_are_listed<World>(viewer, script[..script.size - 1])
+    gathered_variations_are_offered<World>(viewer, script[..script.size - 1])
   }
 }
 
 proof fn no_variation_is_missed<World: System>(
-  offer: VariedStep<World.Action>,
+  varied: VariedStep<World.Action>,
   viewer: World.Viewer,
   script: [World.Action],
 ) {
-  require is_listed_for<World>(offer, viewer, script) and script.size <= most_items
+  require is_variation_offered<World>(varied, viewer, script) and script.size <= most_items
   decreases script.size
-  claim is_among(offer, variations_of<World>(viewer, script))
+  claim is_among(varied, variations_offered_in<World>(viewer, script))
 
-  if offer.step < script.size {
-    no_variation_is_missed<World>(offer, viewer, script[..script.size - 1])
+  if varied.step < script.size {
+    no_variation_is_missed<World>(varied, viewer, script[..script.size - 1])
   }
 }
 
 // Whether all of these pairs are on offer, and have from one change to this many.
-spec fn are_offered<World: System>(
+spec fn are_pairs_offered<World: System>(
   pairs: [Pair<World>],
   start: World,
   viewer: World.Viewer,
@@ -44,19 +47,19 @@ proof fn extensions_are_offered<World: System>(
   viewer: World.Viewer,
   script: [World.Action],
 ) {
-  spec offers = variations_of<World>(viewer, script)
+  spec variations = variations_offered_in<World>(viewer, script)
 
   require earlier.is_offered(start, viewer, script)
 
-  claim are_offered(
-    extensions(start, earlier, viewer, offers),
+  claim are_pairs_offered(
+    extensions(start, earlier, viewer, variations),
     start,
     viewer,
     script,
     earlier.size() + 1,
   )
 
-  variations_are_listed<World>(viewer, script)
+  gathered_variations_are_offered<World>(viewer, script)
 }
 
 proof fn all_extensions_are_offered<World: System>(
@@ -66,7 +69,8 @@ proof fn all_extensions_are_offered<World: System>(
   script: [World.Action],
   most: Int,
 ) {
-  spec longer = extensions_of_all(start, pairs, viewer, variations_of<World>(viewer, script))
+  spec longer =
+    extensions_of_all(start, pairs, viewer, variations_offered_in<World>(viewer, script))
 
   require every pair in pairs {
     pair.size() < most and pair.is_offered(start, viewer, script)
@@ -74,7 +78,7 @@ proof fn all_extensions_are_offered<World: System>(
 
   decreases pairs.size
 
-  claim are_offered(longer, start, viewer, script, most)
+  claim are_pairs_offered(longer, start, viewer, script, most)
 
   if pairs.last() is some(last) {
     all_extensions_are_offered(pairs[..pairs.size - 1], start, viewer, script, most)
@@ -82,7 +86,7 @@ proof fn all_extensions_are_offered<World: System>(
   }
 }
 
-proof fn is_listed<World: System>(
+proof fn no_pair_is_missed<World: System>(
   pair: Pair<World>,
   start: World,
   viewer: World.Viewer,
@@ -95,14 +99,14 @@ proof fn is_listed<World: System>(
   claim is_among(pair, pairs_up_to(start, viewer, script, max_changes))
 
   if pair.size() < max_changes {
-    is_listed(pair, start, viewer, script, max_changes - 1)
+    no_pair_is_missed(pair, start, viewer, script, max_changes - 1)
   } else {
-    is_listed_by_size(pair, start, viewer, script)
+    no_pair_of_a_size_is_missed(pair, start, viewer, script)
   }
 }
 
 // Each pair on offer is a smaller one and one more change.
-proof fn is_listed_by_size<World: System>(
+proof fn no_pair_of_a_size_is_missed<World: System>(
   pair: Pair<World>,
   start: World,
   viewer: World.Viewer,
@@ -113,16 +117,23 @@ proof fn is_listed_by_size<World: System>(
   claim is_among(pair, pairs_of(start, viewer, script, pair.size()))
 
   if pair.size() == 0 { return }
-  (earlier, offers) = (pair.without_last(), variations_of<World>(viewer, script))
+  (earlier, variations) = (pair.without_last(), variations_offered_in<World>(viewer, script))
   if pair.variations.last() is some(last) {
     no_variation_is_missed<World>(last, viewer, script)
-    follows_by_variation(pair, start, viewer, offers)
+    follows_by_variation(pair, start, viewer, variations)
   } else {
-    follows_by_change(pair, start, viewer, offers)
+    follows_by_change(pair, start, viewer, variations)
   }
 
-  is_listed_by_size(earlier, start, viewer, script)
-  is_extended(start, pairs_of(start, viewer, script, earlier.size()), earlier, pair, viewer, offers)
+  no_pair_of_a_size_is_missed(earlier, start, viewer, script)
+  no_extension_is_missed(
+    start,
+    pairs_of(start, viewer, script, earlier.size()),
+    earlier,
+    pair,
+    viewer,
+    variations,
+  )
 }
 
 spec fn Pair.without_last(self) -> Pair<World> {
@@ -137,43 +148,44 @@ proof fn follows_by_change<World: System>(
   pair: Pair<World>,
   start: World,
   viewer: World.Viewer,
-  offers: [VariedStep<World.Action>],
+  variations: [VariedStep<World.Action>],
 ) {
   require pair.variations.size == 0 and pair.changes.size > 0
-  require is_on_offer(start, pair.changes, viewer)
-  claim is_among(pair, extensions(start, pair.without_last(), viewer, offers))
+  require are_changes_offered(start, pair.changes, viewer)
+  claim is_among(pair, extensions(start, pair.without_last(), viewer, variations))
 }
 
 proof fn follows_by_variation<World: System>(
   pair: Pair<World>,
   start: World,
   viewer: World.Viewer,
-  offers: [VariedStep<World.Action>],
+  variations: [VariedStep<World.Action>],
 ) {
   spec count = pair.variations.size
 
-  require count > 0 and is_among(pair.variations[count - 1], offers)
+  require count > 0 and is_among(pair.variations[count - 1], variations)
   require count == 1 or pair.variations[count - 2].step < pair.variations[count - 1].step
 
-  claim is_among(pair, extensions(start, pair.without_last(), viewer, offers))
+  claim is_among(pair, extensions(start, pair.without_last(), viewer, variations))
 
   (earlier, last) = (pair.without_last(), pair.variations[count - 1])
   prove identical(pair.variations, earlier.variations + [last])
 }
 
-proof fn is_extended<World: System>(
+proof fn no_extension_is_missed<World: System>(
   start: World,
   pairs: [Pair<World>],
   earlier: Pair<World>,
   pair: Pair<World>,
   viewer: World.Viewer,
-  offers: [VariedStep<World.Action>],
+  variations: [VariedStep<World.Action>],
 ) {
-  require is_among(earlier, pairs) and is_among(pair, extensions(start, earlier, viewer, offers))
+  require is_among(earlier, pairs)
+    and is_among(pair, extensions(start, earlier, viewer, variations))
   decreases pairs.size
-  claim is_among(pair, extensions_of_all(start, pairs, viewer, offers))
+  claim is_among(pair, extensions_of_all(start, pairs, viewer, variations))
 
   if not identical(pairs[pairs.size - 1], earlier) {
-    is_extended(start, pairs[..pairs.size - 1], earlier, pair, viewer, offers)
+    no_extension_is_missed(start, pairs[..pairs.size - 1], earlier, pair, viewer, variations)
   }
 }

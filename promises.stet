@@ -36,7 +36,7 @@ spec fn was_compared<World: System>(
   opaque
 
   any pair in pairs_up_to(start, viewer, script, max_changes) {
-    changed = varied(start, pair.changes)
+    changed = world_after_changes(start, pair.changes)
     agrees_before(start, changed, viewer, script, pair.variations, script.size + 1)
       and any step in 0..=script.size {
         differs_by(start, changed, script, pair.variations, step)
@@ -54,7 +54,7 @@ spec fn differs_by<World: System>(
   step: Int,
 ) -> Bool {
   not identical(a, b)
-    or any offer in variations { offer.step <= step and is_another_action(offer, script) }
+    or any varied in variations { varied.step <= step and is_another_action(varied, script) }
 }
 
 proof fn no_leak_means_compared<World: System>(
@@ -73,7 +73,7 @@ proof fn no_leak_means_compared<World: System>(
     ending => ending is some(:same(from)) and sees_from(start, viewer, script, from)
   )
   if found is some(at) and endings[at] is some(:same(step)) {
-    (changed, variations) = (varied(start, pairs[at].changes), pairs[at].variations)
+    (changed, variations) = (world_after_changes(start, pairs[at].changes), pairs[at].variations)
     prove agrees_before(start, changed, viewer, script, variations, script.size + 1)
   }
 }
@@ -104,7 +104,8 @@ spec fn some_pair_leaks<World: System>(
   any pair: Pair<World> {
     1 <= pair.size() <= max_changes
       and pair.is_offered(start, viewer, script)
-      and compare(start, varied(start, pair.changes), viewer, script, pair.variations) is :leaked(_)
+      and compare(start, world_after_changes(start, pair.changes), viewer, script, pair.variations)
+        is :leaked(_)
   }
 }
 
@@ -132,7 +133,7 @@ pub proof fn leak_ends_its_script<World: System>(leak: Leak<World>) {
     prove identical(without(script, script.size - 1, script.size), shorter)
     fewer = without_step(leak.variations, script.size)
     prove every step in 1..script.size {
-      identical(listed_at(fewer, step), listed_at(leak.variations, step))
+      identical(variation_at(fewer, step), variation_at(leak.variations, step))
     } by {
       earlier_variation_stays(leak.variations, script.size, step)
     }
@@ -155,7 +156,10 @@ proof fn earlier_variation_stays<Action>(
 ) {
   require 0 < step < dropped
   decreases variations.size
-  claim identical(listed_at(without_step(variations, dropped), step), listed_at(variations, step))
+  claim identical(
+    variation_at(without_step(variations, dropped), step),
+    variation_at(variations, step),
+  )
 
   if variations.size > 0 {
     earlier_variation_stays(variations[..variations.size - 1], dropped, step)
@@ -175,7 +179,7 @@ proof fn earlier_steps_stay<World: System>(
 
   require 0 <= step < script.size
   require every earlier in 1..script.size {
-    identical(listed_at(fewer, earlier), listed_at(variations, earlier))
+    identical(variation_at(fewer, earlier), variation_at(variations, earlier))
   }
 
   decreases step

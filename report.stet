@@ -35,7 +35,9 @@ pub fn check<World: System>(
   // know, where == can tell.
   claim succeeds
     == (when_not_hidden is :set_aside or every viewer in viewers {
-      if is_known_comparable(start, viewer) { all_are_hidden(start, viewer, script, max_changes) }
+      if is_known_comparable(start, viewer) {
+        all_pairs_are_hidden(start, viewer, script, max_changes)
+      }
     })
 
   claim if succeeds and when_not_hidden is :fail_check {
@@ -80,7 +82,7 @@ fn check_viewer<World: System>(
   claim succeeds
     == (when_not_hidden is :set_aside
       or not is_known_comparable(start, viewer)
-      or all_are_hidden(start, viewer, script, max_changes))
+      or all_pairs_are_hidden(start, viewer, script, max_changes))
   claim if succeeds and when_not_hidden is :fail_check { result.counts.set_aside == 0 }
   claim if succeeds { result.is_right(start, viewer, script, max_changes) }
 
@@ -95,7 +97,7 @@ fn check_viewer<World: System>(
 
   found = search(start, viewer, script, max_changes, when_not_hidden)
   spec endings = endings_of(start, pairs_up_to(start, viewer, script, max_changes), viewer, script)
-  proof none_is_missed(start, viewer, script, max_changes)
+  proof endings_cover_every_pair(start, viewer, script, max_changes)
   proof if found.counts.same > 0 { earliest_is_the_witness(start, viewer, script, endings) }
   prove found.counts.tallies(endings, Counts {})
     and found.differs_from == earliest_difference(endings)

@@ -29,7 +29,7 @@ pub fn run<World: System>(
       seen == seen_at(start, viewer, script, variations, step)
     }
 
-    observations.push(match variation_at(variations, done + 1) {
+    observations.push(match find_variation(variations, done + 1) {
       some(variation) => advance_varied(edit world, viewer, variation)
       none => advance(edit world, viewer, action)
     })

@@ -1,4 +1,4 @@
-// Trying each way to vary what's hidden from one viewer.
+// Running each of one viewer's pairs, and counting how they end.
 
 part of telltale
 
@@ -58,17 +58,15 @@ fn search<World: System>(
 ) -> Search<World> fails NotHidden {
   spec pairs = pairs_up_to(start, viewer, script, max_changes)
 
-  claim if succeeds {
-    is_record_after(result, Search {}, start, pairs, viewer, script)
-  }
+  claim if succeeds { result.accounts_for(Search {}, start, pairs, viewer, script) }
 
   claim if succeeds { is_sound(result, start, viewer, script) }
   claim if succeeds { keeps_a_leak(result, start, viewer, script) }
   claim if when_not_hidden is :set_aside { succeeds } else { fails or result.counts.set_aside == 0 }
-  claim if fails { not all_are_hidden(start, viewer, script, max_changes) }
+  claim if fails { not all_pairs_are_hidden(start, viewer, script, max_changes) }
   claim if fails { not keep_what_is_known(start, viewer, script) }
 
-  offers = offered_variations<World>(viewer, script)
+  variations = gather_variations<World>(viewer, script)
 
   // Changes are kept and not their worlds, which may be large. The longest are by far the most, so
   // they're never all held at once.
@@ -77,7 +75,7 @@ fn search<World: System>(
     spec tried = pairs_up_to(start, viewer, script, size - 1)
 
     // Every shorter pair has been counted, and `shorter` has all of those that can be extended.
-    invariant is_record_after(found, Search {}, start, tried, viewer, script)
+    invariant found.accounts_for(Search {}, start, tried, viewer, script)
     invariant identical(shorter, pairs_of(start, viewer, script, size - 1))
     invariant every earlier in shorter {
       earlier.size() < size and earlier.is_offered(start, viewer, script)
@@ -88,22 +86,22 @@ fn search<World: System>(
 
     spec before = found
     for done, earlier in shorter {
-      spec longer = extensions_of_all(start, shorter[..done], viewer, offers)
+      spec longer = extensions_of_all(start, shorter[..done], viewer, variations)
 
-      invariant is_record_after(found, before, start, longer, viewer, script)
+      invariant found.accounts_for(before, start, longer, viewer, script)
 
       // What the verdict is later read from stays true to the counts.
       invariant is_sound(found, start, viewer, script)
 
       spec middle = found
-      added = extend(start, earlier, viewer, offers)
+      added = extend(start, earlier, viewer, variations)
       proof extensions_are_offered(earlier, start, viewer, script)
       try_pairs(edit found, start, added, viewer, script, when_not_hidden, proof_only(max_changes))
-      proof records_join(before, middle, found, start, longer, added, viewer, script)
+      proof accounts_join(before, middle, found, start, longer, added, viewer, script)
     }
 
     spec latest = pairs_of(start, viewer, script, size)
-    proof records_join(Search {}, before, found, start, tried, latest, viewer, script)
+    proof accounts_join(Search {}, before, found, start, tried, latest, viewer, script)
 
     if size == max_changes { return found }
 
@@ -111,7 +109,7 @@ fn search<World: System>(
 
     // A pair that was discarded or set aside is extended too, since another change may restore its
     // facts, or what the viewer may know.
-    shorter = extend_all(start, shorter, viewer, offers)
+    shorter = extend_all(start, shorter, viewer, variations)
     if shorter.is_empty() {
       proof none_longer(start, viewer, script, size, max_changes)
       return found
@@ -131,10 +129,8 @@ fn try_pairs<World: System>(
   when_not_hidden: WhenNotHidden,
   max_changes: ProofOnly<Int>,
 ) fails NotHidden {
-  proved require are_offered(pairs, start, viewer, script, max_changes)
-  claim if succeeds {
-    is_record_after(found, old found, start, pairs, viewer, script)
-  }
+  proved require are_pairs_offered(pairs, start, viewer, script, max_changes)
+  claim if succeeds { found.accounts_for(old found, start, pairs, viewer, script) }
 
   claim if when_not_hidden is :set_aside {
     succeeds
@@ -142,7 +138,7 @@ fn try_pairs<World: System>(
     found.counts.set_aside == (old found).counts.set_aside
   }
 
-  claim if fails { not all_are_hidden(start, viewer, script, max_changes) }
+  claim if fails { not all_pairs_are_hidden(start, viewer, script, max_changes) }
   claim if fails { not keep_what_is_known(start, viewer, script) }
   claim if is_sound(old found, start, viewer, script) { is_sound(found, start, viewer, script) }
   claim if keeps_a_leak(old found, start, viewer, script) {
@@ -150,9 +146,9 @@ fn try_pairs<World: System>(
   }
 
   for done, pair in pairs {
-    invariant is_record_after(found, old found, start, pairs[..done], viewer, script)
+    invariant found.accounts_for(old found, start, pairs[..done], viewer, script)
 
-    changed = vary(start, pair.changes)
+    changed = make_changes(start, pair.changes)
 
     // Equal worlds are run too, since == overlooks some things, such as a Map's order.
     match compare(start, changed, viewer, script, pair.variations) {

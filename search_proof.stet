@@ -3,9 +3,9 @@
 
 part of telltale
 
-// Whether `found` is `before` once these pairs have been added to it.
-spec fn is_record_after<World: System>(
-  found: Search<World>,
+// Whether this search is `before` once these pairs have been added to it.
+spec fn Search.accounts_for(
+  self,
   before: Search<World>,
   start: World,
   pairs: [Pair<World>],
@@ -14,21 +14,15 @@ spec fn is_record_after<World: System>(
 ) -> Bool {
   opaque
 
-  found.counts.tallies(endings_of(start, pairs, viewer, script), before.counts)
-    and found.differs_from == earlier_of(
-      before.differs_from,
-      earliest_difference(endings_of(start, pairs, viewer, script)),
-    )
-    and found.has_stopped
-      == (before.has_stopped or endings_of(start, pairs, viewer, script).count_of(:stopped) > 0)
-    and identical(
-      found.first_leak,
-      before.first_leak else first_leaking(start, pairs, viewer, script),
-    )
+  endings = endings_of(start, pairs, viewer, script)
+  @counts.tallies(endings, before.counts)
+    and @differs_from == earlier_of(before.differs_from, earliest_difference(endings))
+    and @has_stopped == (before.has_stopped or endings.count_of(:stopped) > 0)
+    and identical(@first_leak, before.first_leak else first_leaking(start, pairs, viewer, script))
 }
 
 // Adding some pairs and then others is the same as adding them all.
-proof fn records_join<World: System>(
+proof fn accounts_join<World: System>(
   first: Search<World>,
   middle: Search<World>,
   last: Search<World>,
@@ -38,9 +32,9 @@ proof fn records_join<World: System>(
   viewer: World.Viewer,
   script: [World.Action],
 ) {
-  require is_record_after(middle, first, start, a, viewer, script)
-  require is_record_after(last, middle, start, b, viewer, script)
-  claim is_record_after(last, first, start, a + b, viewer, script)
+  require middle.accounts_for(first, start, a, viewer, script)
+  require last.accounts_for(middle, start, b, viewer, script)
+  claim last.accounts_for(first, start, a + b, viewer, script)
 
   (of_a, of_b) = (endings_of(start, a, viewer, script), endings_of(start, b, viewer, script))
   prove identical(endings_of(start, a + b, viewer, script), of_a + of_b)
@@ -84,7 +78,7 @@ spec fn keeps_a_leak<World: System>(
 
   if found.first_leak is some(pair) {
     pair.is_offered(start, viewer, script)
-      and is_offered_leak(start, pair.changes, viewer, script, pair.variations)
+      and changes_are_offered_and_leak(start, pair.changes, viewer, script, pair.variations)
   }
 }
 
@@ -120,7 +114,7 @@ proof fn none_longer<World: System>(
 }
 
 // What holds of every pair that was counted holds of every pair on offer.
-proof fn none_is_missed<World: System>(
+proof fn endings_cover_every_pair<World: System>(
   start: World,
   viewer: World.Viewer,
   script: [World.Action],
@@ -130,15 +124,18 @@ proof fn none_is_missed<World: System>(
 
   require endings.count_of(none) == 0 and script.size <= most_items
 
-  claim if endings.count_of(:not_hidden) == 0 { all_are_hidden(start, viewer, script, max_changes) }
-  claim if endings.count_of(:leaked) == 0 { none_leaks(start, viewer, script, max_changes) }
+  claim if endings.count_of(:not_hidden) == 0 {
+    all_pairs_are_hidden(start, viewer, script, max_changes)
+  }
+
+  claim if endings.count_of(:leaked) == 0 { no_pair_leaks(start, viewer, script, max_changes) }
 
   prove every pair: Pair<World> {
     if 1 <= pair.size() <= max_changes and pair.is_offered(start, viewer, script) {
       is_among(pair.ending(start, viewer, script), endings)
     }
   } by {
-    is_listed(pair, start, viewer, script, max_changes)
+    no_pair_is_missed(pair, start, viewer, script, max_changes)
   }
 }
 
@@ -151,9 +148,9 @@ proof fn one_is_not_hidden<World: System>(
   max_changes: Int,
 ) {
   require 1 <= pair.size() <= max_changes and pair.is_offered(start, viewer, script)
-  require compare(start, varied(start, pair.changes), viewer, script, pair.variations)
+  require compare(start, world_after_changes(start, pair.changes), viewer, script, pair.variations)
     is :not_hidden
-  claim not all_are_hidden(start, viewer, script, max_changes)
+  claim not all_pairs_are_hidden(start, viewer, script, max_changes)
   claim not keep_what_is_known(start, viewer, script)
 }
 

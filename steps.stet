@@ -11,11 +11,12 @@ fn reduce_steps<World: System>(
   variations: [VariedStep<World.Action>],
 ) -> (List<World.Action>, List<VariedStep<World.Action>>) {
   proved require leaks(original, changed, viewer, script, variations)
-  proved require are_listed<World>(variations, viewer, script)
+  proved require are_variations_offered<World>(variations, viewer, script)
   claim leaks(original, changed, viewer, result.0, result.1)
   claim needs_every_step(original, changed, viewer, result.0, result.1)
   claim is_subsequence(result.0, script)
-  claim are_listed<World>(result.1, viewer, result.0) and result.1.size <= variations.size
+  claim are_variations_offered<World>(result.1, viewer, result.0)
+    and result.1.size <= variations.size
 
   // With nothing to renumber, each try makes one list and not two.
   if variations.is_empty() {
@@ -40,7 +41,7 @@ fn reduce_steps<World: System>(
   (actions, moved) = (actions_of(script, kept), renumber(variations, kept))
   proof kept_steps_rise(kept, all_steps)
   proof actions_are_subsequence(actions, script, kept)
-  proof renumbered_stay_listed<World>(variations, viewer, script, actions, kept)
+  proof renumbered_stay_offered<World>(variations, viewer, script, actions, kept)
 
   // If no step went, this is the pair that was given, which leaks.
   prove if kept.size == script.size {

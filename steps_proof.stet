@@ -55,25 +55,32 @@ proof fn actions_are_subsequence<Action>(actions: [Action], script: [Action], st
 }
 
 // A variation stays with its action.
-proof fn renumbered_stay_listed<World: System>(
+proof fn renumbered_stay_offered<World: System>(
   variations: [VariedStep<World.Action>],
   viewer: World.Viewer,
   script: [World.Action],
   actions: [World.Action],
   steps: [Int],
 ) {
-  require are_listed<World>(variations, viewer, script) and are_actions_of(actions, script, steps)
+  require are_variations_offered<World>(variations, viewer, script)
+    and are_actions_of(actions, script, steps)
   decreases variations.size
-  claim are_listed<World>(renumbered(variations, steps), viewer, actions)
+  claim are_variations_offered<World>(renumbered(variations, steps), viewer, actions)
 
   if variations.size > 0 {
-    renumbered_stay_listed<World>(variations[..variations.size - 1], viewer, script, actions, steps)
+    renumbered_stay_offered<World>(
+      variations[..variations.size - 1],
+      viewer,
+      script,
+      actions,
+      steps,
+    )
   }
 }
 
 proof fn all_steps_keep_numbers<Action>(variations: [VariedStep<Action>], all_steps: [Int]) {
   require all_steps.size <= most_items and every at, step in all_steps { step == at + 1 }
-  require every offer in variations { 1 <= offer.step <= all_steps.size }
+  require every varied in variations { 1 <= varied.step <= all_steps.size }
   decreases variations.size
   claim identical(renumbered(variations, all_steps), variations)
 

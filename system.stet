@@ -53,8 +53,8 @@ pub trait System: Copy + Owned + Equal {
   // auction's winner once it has closed. They're read at the start, and after each step.
   published(self, _viewer: Self.Viewer) -> List<Text> uses nothing { [] }
 
-  // The ways to vary what's hidden from the viewer in this world. It's asked again of a world that
-  // has been changed, so that changes can be combined.
+  // The ways to change the data that's hidden from the viewer in this world. It's asked again of a
+  // world that has been changed, so that changes can be combined.
   hidden_changes(self, viewer: Self.Viewer) -> List<Self.Change> uses nothing
 
   // Makes one of the changes that hidden_changes lists for this world.

@@ -4,9 +4,9 @@
 
 part of telltale
 
-// The first variation that's listed for this step.
-spec fn listed_at<Action>(variations: [VariedStep<Action>], step: Int) -> Variation<Action>? {
-  spec at = variations.find_where(offer => offer.step == step)
+// The first of a run's variations that's at this step.
+spec fn variation_at<Action>(variations: [VariedStep<Action>], step: Int) -> Variation<Action>? {
+  spec at = variations.find_where(varied => varied.step == step)
 
   claim if at is some(first) {
     identical(result, some(variations[first].variation))
@@ -15,7 +15,7 @@ spec fn listed_at<Action>(variations: [VariedStep<Action>], step: Int) -> Variat
   }
 
   last = variations.last() else return none
-  if listed_at(variations[..variations.size - 1], step) is some(first) { return first }
+  if variation_at(variations[..variations.size - 1], step) is some(first) { return first }
   if last.step == step { last.variation } else { none }
 }
 
@@ -26,7 +26,7 @@ spec fn action_at<Action>(
   step: Int,
 ) -> Action? {
   if step <= 0 or step > script.size { return none }
-  match listed_at(variations, step) {
+  match variation_at(variations, step) {
     none => script[step - 1]
     some(:replaced(action)) => action
     some(:left_out) => none
@@ -41,7 +41,10 @@ spec fn world_at<World: System>(
   step: Int,
 ) -> World {
   if step <= 0 or step > script.size { return start }
-  world_after(world_at(start, script, variations, step - 1), action_at(script, variations, step))
+  world_after_action(
+    world_at(start, script, variations, step - 1),
+    action_at(script, variations, step),
+  )
 }
 
 // What the viewer observes at a step.
@@ -54,7 +57,7 @@ spec fn seen_at<World: System>(
 ) -> List<Observation> {
   if step <= 0 or step > script.size { return start.observe_world(viewer) }
   before = world_at(start, script, variations, step - 1)
-  seen_after(before, viewer, action_at(script, variations, step))
+  seen_after_action(before, viewer, action_at(script, variations, step))
 }
 
 // How many observations the viewer makes before this step.
@@ -130,7 +133,7 @@ spec fn publishes_same_at<World: System>(
 }
 
 // What b's world would be at this step without the step's own change. At step 0, that's its data.
-spec fn unchanged_at<World: System>(
+spec fn world_without_change_at<World: System>(
   a: World,
   b: World,
   script: [World.Action],
@@ -138,7 +141,7 @@ spec fn unchanged_at<World: System>(
   step: Int,
 ) -> World {
   if step <= 0 or step > script.size { return a }
-  world_after(world_at(b, script, variations, step - 1), script[step - 1])
+  world_after_action(world_at(b, script, variations, step - 1), script[step - 1])
 }
 
 // Whether this step's change, if it has one, leaves alone what the viewer may know.
@@ -151,7 +154,7 @@ spec fn is_hidden_at<World: System>(
   step: Int,
 ) -> Bool {
   if step <= 0 or step > script.size { return a.may_know(viewer) == b.may_know(viewer) }
-  if listed_at(variations, step) is none { return true }
+  if variation_at(variations, step) is none { return true }
   before = world_at(b, script, variations, step - 1)
   leave_the_same_known(before, viewer, script[step - 1], action_at(script, variations, step))
 }
@@ -206,7 +209,7 @@ spec fn is_refused_at<World: System>(
 ) -> Bool {
   opaque
 
-  unchanged = unchanged_at(a, b, script, variations, step)
+  unchanged = world_without_change_at(a, b, script, variations, step)
   changed = world_at(b, script, variations, step)
   agrees_before(a, b, viewer, script, variations, step)
     and publishes_same_at(a, b, viewer, script, variations, step)
@@ -259,7 +262,7 @@ spec fn Comparison.misses_nothing<World: System>(
 // Whether a Leak's fields all tell the truth about its two worlds.
 spec fn Leak.is_real(self) -> Bool {
   first_leaks_at(@original.start, @changed.start, @viewer, @script, @variations, @step)
-    and identical(@changed.start, varied(@original.start, @changes))
+    and identical(@changed.start, world_after_changes(@original.start, @changes))
     and is_record_of(@original, @viewer, @script, [])
     and is_record_of(@changed, @viewer, @script, @variations)
 }
@@ -277,7 +280,7 @@ spec fn Leak.is_reduced(self) -> Bool {
 
       // The `if` only supposes that this call returns, as it did when reducing made it.
       if leaks_through(@original.start, rest, @viewer, @script, @variations) returns _ {
-        not is_offered_leak(@original.start, rest, @viewer, @script, @variations)
+        not changes_are_offered_and_leak(@original.start, rest, @viewer, @script, @variations)
       }
     }
 }
@@ -311,15 +314,15 @@ spec fn without_step<Action>(
 }
 
 // Whether these very data changes are on offer, and leak along with the variations.
-spec fn is_offered_leak<World: System>(
+spec fn changes_are_offered_and_leak<World: System>(
   start: World,
   changes: [World.Change],
   viewer: World.Viewer,
   script: [World.Action],
   variations: [VariedStep<World.Action>],
 ) -> Bool {
-  is_on_offer(start, changes, viewer)
-    and leaks(start, varied(start, changes), viewer, script, variations)
+  are_changes_offered(start, changes, viewer)
+    and leaks(start, world_after_changes(start, changes), viewer, script, variations)
 }
 
 // Whether a finding is about this viewer, counts each of her pairs once, and has a verdict that's
@@ -349,16 +352,16 @@ spec fn Finding.is_right(
       and is_subsequence(leak.script, script)
       and first_leaking(start, pairs, viewer, script) is some(first)
       and is_subsequence(texts_of(leak.changes), texts_of(first.changes))
-      and is_on_offer(start, leak.changes, viewer)
-      and are_listed<World>(leak.variations, viewer, leak.script)
-    :no_leak => none_leaks(start, viewer, script, max_changes)
+      and are_changes_offered(start, leak.changes, viewer)
+      and are_variations_offered<World>(leak.variations, viewer, leak.script)
+    :no_leak => no_pair_leaks(start, viewer, script, max_changes)
       and @counts.leaked == 0
       and endings.count_of(:stopped) == 0
       and @counts.same > 0
       and sees_anything(start, viewer, script)
       and has_witness(start, viewer, script, endings)
       and start == start
-    :inconclusive(gap) => none_leaks(start, viewer, script, max_changes)
+    :inconclusive(gap) => no_pair_leaks(start, viewer, script, max_changes)
       and @counts.leaked == 0
       and (gap is :variation_not_comparable) == (endings.count_of(:stopped) > 0)
       and match gap {
@@ -393,7 +396,7 @@ spec fn has_witness<World: System>(
 }
 
 // Whether no pair of up to this many of the changes on offer leaks.
-spec fn none_leaks<World: System>(
+spec fn no_pair_leaks<World: System>(
   start: World,
   viewer: World.Viewer,
   script: [World.Action],
@@ -410,7 +413,7 @@ spec fn none_leaks<World: System>(
 
 // Whether each pair of up to this many of the changes on offer leaves alone what the viewer may
 // know. compare's claims say which are let off, such as one that's discarded by then.
-spec fn all_are_hidden<World: System>(
+spec fn all_pairs_are_hidden<World: System>(
   start: World,
   viewer: World.Viewer,
   script: [World.Action],
@@ -420,18 +423,19 @@ spec fn all_are_hidden<World: System>(
 
   every pair: Pair<World> {
     if 1 <= pair.size() <= max_changes and pair.is_offered(start, viewer, script) {
-      is_hidden(start, pair, viewer, script)
+      is_pair_hidden(start, pair, viewer, script)
     }
   }
 }
 
-spec fn is_hidden<World: System>(
+spec fn is_pair_hidden<World: System>(
   start: World,
   pair: Pair<World>,
   viewer: World.Viewer,
   script: [World.Action],
 ) -> Bool {
-  compare(start, varied(start, pair.changes), viewer, script, pair.variations) is not :not_hidden
+  compare(start, world_after_changes(start, pair.changes), viewer, script, pair.variations)
+    is not :not_hidden
 }
 
 spec fn is_known_comparable<World: System>(start: World, viewer: World.Viewer) -> Bool {
@@ -460,45 +464,48 @@ spec fn Pair.alters_what_is_known(
 ) -> Bool {
   opaque
 
-  changed = varied(start, @changes)
+  changed = world_after_changes(start, @changes)
   not identical(
-    unchanged_at(start, changed, script, @variations, step).may_know(viewer),
+    world_without_change_at(start, changed, script, @variations, step).may_know(viewer),
     world_at(changed, script, @variations, step).may_know(viewer),
   )
 }
 
-spec fn is_on_offer<World: System>(
+spec fn are_changes_offered<World: System>(
   start: World,
   changes: [World.Change],
   viewer: World.Viewer,
 ) -> Bool {
   every at, change in changes {
-    is_among(change, varied(start, changes[..at]).hidden_changes(viewer))
+    is_among(change, world_after_changes(start, changes[..at]).hidden_changes(viewer))
   }
 }
 
-// Whether each variation is listed for its step's action.
-spec fn are_listed<World: System>(
+// Whether each variation is on offer for its step's action.
+spec fn are_variations_offered<World: System>(
   variations: [VariedStep<World.Action>],
   viewer: World.Viewer,
   script: [World.Action],
 ) -> Bool {
-  every offer in variations { is_listed_for<World>(offer, viewer, script) }
+  every varied in variations { is_variation_offered<World>(varied, viewer, script) }
 }
 
-spec fn is_listed_for<World: System>(
-  offer: VariedStep<World.Action>,
+spec fn is_variation_offered<World: System>(
+  varied: VariedStep<World.Action>,
   viewer: World.Viewer,
   script: [World.Action],
 ) -> Bool {
-  1 <= offer.step <= script.size
-    and is_among(offer.variation, listed_for<World>(viewer, script[offer.step - 1]) else [])
+  1 <= varied.step <= script.size
+    and is_among(
+      varied.variation,
+      variations_offered_for<World>(viewer, script[varied.step - 1]) else [],
+    )
 }
 
 // The world once these changes have been made.
-spec fn varied<World: System>(start: World, changes: [World.Change]) -> World {
+spec fn world_after_changes<World: System>(start: World, changes: [World.Change]) -> World {
   last = changes.last() else return start
-  world_with(varied(start, changes[..changes.size - 1]), last)
+  world_after_change(world_after_changes(start, changes[..changes.size - 1]), last)
 }
 
 // How each of these changes prints.
@@ -513,14 +520,14 @@ spec fn is_among<T: Exact>(item: T, items: [T]) -> Bool {
 // These are ordinary functions, since a spec function can't edit a world. No code calls them. A
 // step that's left out takes no action.
 
-fn world_after<World: System>(before: World, taken: World.Action?) -> World {
+fn world_after_action<World: System>(before: World, taken: World.Action?) -> World {
   action = taken else return before
   var world = copy before
   _ = world.step(action) catch _ { return world }
   world
 }
 
-fn seen_after<World: System>(
+fn seen_after_action<World: System>(
   before: World,
   viewer: World.Viewer,
   taken: World.Action?,
@@ -534,7 +541,7 @@ fn seen_after<World: System>(
   world.observe_step(viewer, action, :replied(reply)) + world.observe_world(viewer)
 }
 
-fn world_with<World: System>(before: World, change: World.Change) -> World {
+fn world_after_change<World: System>(before: World, change: World.Change) -> World {
   var world = copy before
   world.apply(change)
   world
@@ -546,5 +553,6 @@ fn leave_the_same_known<World: System>(
   written: World.Action,
   taken: World.Action?,
 ) -> Bool {
-  world_after(before, written).may_know(viewer) == world_after(before, taken).may_know(viewer)
+  world_after_action(before, written).may_know(viewer)
+    == world_after_action(before, taken).may_know(viewer)
 }

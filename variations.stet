@@ -16,11 +16,11 @@ fn fit_script<Action>(variations: [VariedStep<Action>], size: Size) -> Bool {
   })
 }
 
-fn variation_at<Action: Copy + Owned>(
+fn find_variation<Action: Copy + Owned>(
   variations: [VariedStep<Action>],
   step: Int,
 ) -> Variation<Action>? {
-  claim identical(result, listed_at(variations, step))
+  claim identical(result, variation_at(variations, step))
 
   varied = try variations.first_where(other => other.step == step)
   varied.variation

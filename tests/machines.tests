@@ -61,14 +61,16 @@ pub Machine is System {
     @state = @jumps[@state][change] else panic("this change wasn't offered")
   }
 
-  fn variations(viewer: Int, action: Int) -> List<Variation<Int>> { listed(viewer, action) }
+  fn variations(viewer: Int, action: Int) -> List<Variation<Int>> {
+    offered_variations(viewer, action)
+  }
 }
 
 // Actions move alike if they're equal modulo `action_count`, but only those past it have
 // variations.
 pub const varied_action_count = 3 * action_count
 
-pub fn listed(viewer: Int, action: Int) -> List<Variation<Int>> {
+pub fn offered_variations(viewer: Int, action: Int) -> List<Variation<Int>> {
   if action < action_count { return [] }
   match (action + viewer) % 6 {
     0 => [:left_out]

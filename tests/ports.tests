@@ -20,7 +20,7 @@ Dice is Random {
 }
 
 // `anns_batch` is how many tickets Ann is going to open. It's kept in the world and not in the
-// script, so that it can be varied.
+// script, so that a data change can alter it.
 type Office { desk: Desk = Desk {}, dice: Dice, anns_batch: Int = 0 }
 type Action = ann_opens_batch | bo_opens
 
@@ -58,7 +58,7 @@ test "random numbers alone aren't a leak" (seed: u64) {
   expect telltale.check(start, ["bo"], [:bo_opens, :bo_opens, :ann_opens_batch]).is_clean()
 }
 
-test "what another customer is going to send can be varied" {
+test "what another customer is going to send can be a data change" {
   start = Office { dice: Dice { rng: random.new(1) } }
   report = telltale.check(start, ["bo"], [:bo_opens, :ann_opens_batch, :bo_opens])
   expect report.findings[0].verdict is :leak(leak) and leak.script == [:ann_opens_batch, :bo_opens]

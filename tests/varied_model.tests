@@ -5,7 +5,7 @@ import random
 import telltale {
   Comparison, Counts, Gap, Leak, NotHidden, Observation, Variation, VariedStep, WhenNotHidden,
 }
-import ./machines { Machine, action_count, listed, random_machine, varied_action_count }
+import ./machines { Machine, action_count, offered_variations, random_machine, varied_action_count }
 
 data Model { machine: Machine, viewer: Int }
 data Step { action: Int, variation: Variation<Int>? = none }
@@ -35,7 +35,7 @@ fn Model.trials(self, script: [Int], most: Int) -> List<Trial> {
 
   for at, action in script {
     for trial in all.filter(other => other.ranks.size < most) {
-      for place, variation in listed(@viewer, action) {
+      for place, variation in offered_variations(@viewer, action) {
         var longer = Trial { ..trial, ranks: trial.ranks + [(at + 1, place)] }
         longer.steps[at].variation = variation
         all.push(longer)
