@@ -9,5 +9,13 @@
 
 pub module
 
+// The code.
 part system, errors, responses, variations, run, compare, pairs, search, leak, steps, matches
-part report, describe, search_proof, pairs_proof, steps_proof, terms, pair_terms, promises
+part report, describe
+
+// What's claimed of it. terms/findings.stet has the main promise.
+part terms/findings, terms/runs, terms/comparisons, terms/offers, terms/endings, terms/leaks
+part promises
+
+// Why the claims hold.
+part search_proof, pairs_proof, steps_proof
