@@ -43,28 +43,22 @@ Finding<World> is Shown {
       :no_leak => "{@viewer}: no leak ({@counts})"
       :leak(leak) => "{@viewer}: LEAK at step {leak.step} ({@counts})\n{leak}"
       :inconclusive(gap) =>
-        "{@viewer}: inconclusive, since {explain_with(gap, @counts)} ({@counts})"
+        "{@viewer}: inconclusive, since {explain(gap, @counts.set_aside > 0)} ({@counts})"
     }
   }
 }
 
 // A gap only describes the pairs that weren't set aside, so its words mustn't cover the others.
-fn explain_with(gap: Gap, counts: Counts) -> Text {
-  match (gap, counts.set_aside > 0) {
-    (:no_changes, true) => "every pair was set aside or unchanged"
-    (:all_discarded, true) => "every changed world differed in a published fact or was set aside"
-    else => explain(gap)
-  }
-}
-
-table explain(gap: Gap) -> Str {
-  :no_changes               => "no hidden change made a different world"
-  :all_discarded            => "every changed world differed in a published fact"
-  :nothing_observed         => "the viewer observed nothing"
-  :nothing_observed_after   => "the viewer observed nothing once the runs differed"
-  :not_comparable           => "the world isn't == to itself, so its changes may have done nothing"
-  :known_not_comparable     => "what the viewer may know isn't == to itself, so no pair was run"
-  :variation_not_comparable => "what the viewer may know isn't == to itself at a varied step"
+table explain(gap: Gap, has_set_aside: Bool) -> Str {
+  :no_changes               | false => "no hidden change made a different world"
+  :no_changes               | true  => "every pair was set aside or unchanged"
+  :all_discarded            | false => "every changed world differed in a published fact"
+  :all_discarded            | true  => "every changed world differed in a published fact or was set aside"
+  :nothing_observed         | _     => "the viewer observed nothing"
+  :nothing_observed_after   | _     => "the viewer observed nothing once the runs differed"
+  :not_comparable           | _     => "the world isn't == to itself, so its changes may have done nothing"
+  :known_not_comparable     | _     => "what the viewer may know isn't == to itself, so no pair was run"
+  :variation_not_comparable | _     => "what the viewer may know isn't == to itself at a varied step"
 }
 
 Counts is Shown {
