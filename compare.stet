@@ -83,6 +83,7 @@ inline fn run_in_step<World: System>(
     invariant identical(right, world_at(changed, script, variations, done))
     invariant agrees_before(original, changed, viewer, script, variations, done + 1)
     invariant observations == count_seen(original, viewer, script, done + 1)
+    invariant returns_before(original, viewer, script, done + 1)
 
     seen_left = advance(edit left, viewer, action)
     (seen_right, refusal) = match find_variation(variations, done + 1) {

@@ -102,7 +102,6 @@ fn check_viewer<World: System>(
   prove found.counts.tallies(endings, Counts {})
     and found.differs_from == earliest_difference(endings)
   prove found.has_stopped == (endings.count_of(:stopped) > 0)
-  prove if found.has_observed { sees_from(start, viewer, script, 0) }
   Finding { viewer, counts: found.counts, verdict: verdict_of(found, start, viewer, script) }
 }
 
@@ -113,6 +112,7 @@ fn verdict_of<World: System>(
   script: [World.Action],
 ) -> Verdict<World> {
   proved require keeps_a_leak(found, start, viewer, script)
+  proved require is_sound(found, start, viewer, script)
 
   if found.first_leak is some(pair) {
     return :leak(reduce_leak(start, pair.changes, viewer, script, pair.variations))
@@ -128,17 +128,15 @@ fn gap_in<World: System>(
   viewer: World.Viewer,
   script: [World.Action],
 ) -> Gap? {
+  proved require is_sound(found, start, viewer, script)
+
   if found.has_stopped { return :variation_not_comparable }
   if found.counts.same == 0 {
     return if found.counts.discarded == 0 { :no_changes } else { :all_discarded }
   }
 
-  if not found.has_observed { return :nothing_observed }
-
-  // In a pair that's the same, she sees just what she does of the original run.
-  if found.differs_from is some(step)
-      and step > 0
-      and not observes_from(start, viewer, script, step) {
+  if not found.observes_from(start, viewer, script, 0) { return :nothing_observed }
+  if found.differs_from is some(step) and not found.observes_from(start, viewer, script, step) {
     return :nothing_observed_after
   }
 
@@ -146,14 +144,19 @@ fn gap_in<World: System>(
   if start == start { none } else { :not_comparable }
 }
 
-// Whether the viewer observes anything at or after this step.
-fn observes_from<World: System>(
+// Whether the viewer observes anything at or after this step, in the pairs that were the same. They
+// have counted all of her observations, so only the steps before this one have to be run again.
+fn Search.observes_from(
+  self,
   start: World,
   viewer: World.Viewer,
   script: [World.Action],
   step: Size,
 ) -> Bool {
+  proved require is_total_seen(@observations, start, viewer, script)
+  require step <= script.size
   claim result == sees_from(start, viewer, script, step)
 
-  run(start, viewer, script).observations[step..].any(seen => not seen.is_empty())
+  proof counting_finds_later_observations(@observations, start, viewer, script, step)
+  @observations > count_observations_before(start, viewer, script, step)
 }

@@ -38,6 +38,28 @@ pub fn run<World: System>(
   Run { start, observations }
 }
 
+// Runs a script up to just before this step, and counts what the viewer has observed by then.
+fn count_observations_before<World: System>(
+  start: World,
+  viewer: World.Viewer,
+  script: [World.Action],
+  step: Size,
+) -> Size {
+  require step <= script.size
+  claim result == count_seen(start, viewer, script, step)
+
+  if step == 0 { return 0 }
+  var world = copy start, count = start.observe_world(viewer).size
+  for done, action in script[..step - 1] {
+    invariant identical(world, world_at(start, script, [], done))
+    invariant count == count_seen(start, viewer, script, done + 1)
+
+    count += advance(edit world, viewer, action).size
+  }
+
+  count
+}
+
 // Takes one step, and returns all that the viewer then observes.
 fn advance<World: System>(
   edit world: World,

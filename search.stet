@@ -35,8 +35,9 @@ NotHidden is Shown {
 type Search<World: System> {
   counts: Counts = Counts {},
 
-  // Whether the viewer observed anything in a pair that was the same.
-  has_observed: Bool = false,
+  // How many observations the viewer makes in the original run. Each pair that's the same counts
+  // them all, so this is known once there has been one.
+  observations: Size = 0,
 
   // The earliest step from which a pair that was the same really differed.
   differs_from: Size? = none,
@@ -156,7 +157,7 @@ fn try_pairs<World: System>(
           is some(step) {
         found.counts.same += 1
         found.differs_from = min(step, found.differs_from else step)
-        if observations > 0 { found.has_observed = true }
+        found.observations = observations
       } else {
         found.counts.unchanged += 1
       }

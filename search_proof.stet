@@ -82,8 +82,8 @@ spec fn keeps_a_leak<World: System>(
   }
 }
 
-// Whether a leak is kept exactly if one was counted, and `has_observed` is true to its name. In a
-// pair that's the same, the viewer sees just what she does of `start`.
+// Whether a leak is kept exactly if one was counted, and the viewer's observations have been
+// counted rightly if a pair was the same.
 spec fn is_sound<World: System>(
   found: Search<World>,
   start: World,
@@ -91,7 +91,7 @@ spec fn is_sound<World: System>(
   script: [World.Action],
 ) -> Bool {
   (found.first_leak is none) == (found.counts.leaked == 0)
-    and found.has_observed == (found.counts.same > 0 and sees_anything(start, viewer, script))
+    and if found.counts.same > 0 { is_total_seen(found.observations, start, viewer, script) }
 }
 
 // Once no pair can be extended, the search may stop.
@@ -164,4 +164,24 @@ proof fn earliest_is_the_witness<World: System>(
   require endings.count(ending => ending is some(:same(_))) > 0
   claim earliest_difference(endings) is some(step)
     and has_witness(start, viewer, script, endings) == sees_from(start, viewer, script, step)
+}
+
+// She observes something from a step on exactly if her observations don't all come before it.
+proof fn counting_finds_later_observations<World: System>(
+  total: Int,
+  start: World,
+  viewer: World.Viewer,
+  script: [World.Action],
+  from: Int,
+) {
+  spec earlier = count_seen(start, viewer, script, from)
+
+  require 0 <= from <= script.size + 1 and is_total_seen(total, start, viewer, script)
+  decreases script.size + 1 - from
+
+  claim earlier <= total and sees_from(start, viewer, script, from) == (earlier < total)
+
+  if from <= script.size {
+    counting_finds_later_observations(total, start, viewer, script, from + 1)
+  }
 }

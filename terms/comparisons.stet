@@ -14,7 +14,7 @@ spec fn Comparison.is_true_of<World: System>(
 ) -> Bool {
   match self {
     :same(seen) => agrees_before(a, b, viewer, script, variations, script.size + 1)
-      and seen == count_seen(a, viewer, script, script.size + 1)
+      and is_total_seen(seen, a, viewer, script)
     :leaked(step) => first_leaks_at(a, b, viewer, script, variations, step)
     :discarded(step) => step <= script.size
       and agrees_before(a, b, viewer, script, variations, step)

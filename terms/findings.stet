@@ -37,7 +37,7 @@ spec fn Finding.is_right(
       and @counts.leaked == 0
       and endings.count_of(:stopped) == 0
       and @counts.same > 0
-      and sees_anything(start, viewer, script)
+      and sees_from(start, viewer, script, 0)
       and has_witness(start, viewer, script, endings)
       and start == start
     :inconclusive(gap) => no_pair_leaks(start, viewer, script, max_changes)
@@ -46,12 +46,12 @@ spec fn Finding.is_right(
       and match gap {
         :no_changes => @counts.same == 0 and @counts.discarded == 0
         :all_discarded => @counts.same == 0 and @counts.discarded > 0
-        :nothing_observed => @counts.same > 0 and not sees_anything(start, viewer, script)
+        :nothing_observed => @counts.same > 0 and not sees_from(start, viewer, script, 0)
         :nothing_observed_after => @counts.same > 0
-          and sees_anything(start, viewer, script)
+          and sees_from(start, viewer, script, 0)
           and not has_witness(start, viewer, script, endings)
         :not_comparable => @counts.same > 0
-          and sees_anything(start, viewer, script)
+          and sees_from(start, viewer, script, 0)
           and has_witness(start, viewer, script, endings)
           and start != start
         :known_not_comparable => false

@@ -75,18 +75,32 @@ spec fn count_seen<World: System>(
   range_list(0, step).sum(earlier => seen_at(start, viewer, script, [], earlier).size)
 }
 
-// Whether the viewer observes anything at all when this world runs the script.
-spec fn sees_anything<World: System>(
+// Whether the script runs to its end, and the viewer makes this many observations in all.
+spec fn is_total_seen<World: System>(
+  total: Int,
   start: World,
   viewer: World.Viewer,
   script: [World.Action],
 ) -> Bool {
-  opaque
-
-  count_seen(start, viewer, script, script.size + 1) > 0
+  returns_before(start, viewer, script, script.size + 1)
+    and total == count_seen(start, viewer, script, script.size + 1)
 }
 
-// Whether she observes anything at or after this step.
+// Whether the developer's functions return at each step before this one. A proof has to be told
+// that before it can take `count_seen` apart, since it doesn't suppose it of calls inside a sum.
+spec fn returns_before<World: System>(
+  start: World,
+  viewer: World.Viewer,
+  script: [World.Action],
+  step: Int,
+) -> Bool {
+  every earlier in 0..step {
+    before = world_at(start, script, [], earlier - 1)
+    seen_after_action(before, viewer, action_at(script, [], earlier)) returns _
+  }
+}
+
+// Whether the viewer observes anything at or after this step, when the script runs as it's written.
 spec fn sees_from<World: System>(
   start: World,
   viewer: World.Viewer,
