@@ -2,9 +2,10 @@
 
 part of telltale
 
-import ./reduce {
-  cut_is_subsequence, is_subsequence, reduce, reduce_with_turns, subsequence_adds_nothing,
-  subsequences_chain, without,
+import ./reduce { reduce, reduce_with_turns, without }
+import ./subsequence {
+  cut_is_subsequence, is_subsequence, mapping_keeps_a_subsequence, subsequence_adds_nothing,
+  subsequences_chain,
 }
 
 pub type Leak<World: System> {
@@ -78,7 +79,7 @@ fn reduce_leak<World: System>(
       reduce(kept_changes, rest => leaks_through(start, rest, viewer, kept_script, kept_variations))
     offered = leaking_matches(start, fewer, viewer, kept_script, kept_variations)[0]
     if offered.size < kept_changes.size {
-      proof texts_are_subsequence(fewer, kept_changes)
+      proof mapping_keeps_a_subsequence(fewer, kept_changes, change => text_of(change))
       proof subsequences_chain(texts_of(fewer), texts_of(kept_changes), texts_of(changes))
       kept_changes = offered
       continue

@@ -131,17 +131,3 @@ proof fn match_goes_on<World: System>(
   require text_of(change) == text_of(wanted[made.size])
   claim begins_a_match(made + [change], start, wanted, viewer)
 }
-
-proof fn texts_are_subsequence<Change: Shown>(short: [Change], long: [Change]) {
-  require is_subsequence(short, long)
-  decreases long.size
-  claim is_subsequence(texts_of(short), texts_of(long))
-
-  if short.size == 0 { return }
-  (short_rest, long_rest) = (short[..short.size - 1], long[..long.size - 1])
-  if is_subsequence(short, long_rest) {
-    texts_are_subsequence(short, long_rest)
-  } else {
-    texts_are_subsequence(short_rest, long_rest)
-  }
-}
