@@ -10,6 +10,13 @@ const longest_turn = 32
 // ends once this many items in a row have had to stay.
 const patience = 128
 
+// What each way of cutting promises: `kept` is `items` itself, or a part of it that still holds.
+spec fn is_reduction<T>(kept: [T], items: [T], holds: pure fn([T]) -> Bool) -> Bool {
+  kept.size <= items.size
+    and is_subsequence(kept, items)
+    and if kept.size == items.size { identical(kept, items) } else { holds(kept) }
+}
+
 // Like `reduce`, but it also removes items that can only go together, if there are at most
 // `longest_turn` of them, and they're in a row or have the same text.
 pub fn reduce_with_turns<T: Copy + Owned>(
@@ -18,8 +25,7 @@ pub fn reduce_with_turns<T: Copy + Owned>(
   holds: pure fn([T]) -> Bool,
 ) -> List<T> {
   claim every at in 0..result.size { not holds(without(result, at, at + 1)) }
-  claim result.size <= items.size and is_subsequence(result, items)
-  claim if result.size == items.size { identical(result, items) } else { holds(result) }
+  claim is_reduction(result, items, holds)
 
   // These are README.md's limits, so they don't follow the constants.
   claim if result.size <= 128 {
@@ -50,8 +56,7 @@ pub fn reduce_with_turns<T: Copy + Owned>(
 // can be removed from the result, though a shorter list may exist.
 pub fn reduce<T: Copy + Owned>(items: [T], holds: pure fn([T]) -> Bool) -> List<T> {
   claim every at in 0..result.size { not holds(without(result, at, at + 1)) }
-  claim result.size <= items.size and is_subsequence(result, items)
-  claim if result.size == items.size { identical(result, items) } else { holds(result) }
+  claim is_reduction(result, items, holds)
 
   // Wide cuts come first, since most of a long list is usually irrelevant.
   var kept = copy items, width = max(items.size / 2, 1)
@@ -75,15 +80,14 @@ pub fn reduce<T: Copy + Owned>(items: [T], holds: pure fn([T]) -> Bool) -> List<
 // next of `longest_turn` widths, and in between it goes back to the last one that worked.
 fn sweep<T: Copy + Owned>(items: [T], width: Size, holds: pure fn([T]) -> Bool) -> List<T> {
   require width > 0
-  claim result.size <= items.size and is_subsequence(result, items)
-  claim if result.size == items.size { identical(result, items) } else { holds(result) }
+  claim is_reduction(result, items, holds)
   claim if result.size == items.size and width == 1 {
     every at in 0..items.size { not holds(without(items, at, at + 1)) }
   }
 
   var kept = copy items, end = items.size, good_width = width, misses = 0
   while end > 0 {
-    invariant if kept.size == items.size { identical(kept, items) } else { holds(kept) }
+    invariant is_reduction(kept, items, holds)
     invariant good_width >= width and if width == 1 { good_width == 1 }
     invariant if kept.size == items.size and width == 1 {
       every at in end..items.size { not holds(without(items, at, at + 1)) }
@@ -111,14 +115,13 @@ fn sweep<T: Copy + Owned>(items: [T], width: Size, holds: pure fn([T]) -> Bool) 
 // Tries to cut one item from anywhere, as many times as there are items. Where two kinds have to go
 // in turns, as deliveries and sales do, a sweep gets only a few, and this gets about half.
 fn cut_at_random<T: Copy + Owned>(items: [T], holds: pure fn([T]) -> Bool) -> List<T> {
-  claim result.size <= items.size and is_subsequence(result, items)
-  claim if result.size == items.size { identical(result, items) } else { holds(result) }
+  claim is_reduction(result, items, holds)
 
   // The seed comes from the input, so the same check always gives the same report.
   var kept = copy items, rng = random.new(items.size)
   for _ in 0..items.size {
     // A cut is only kept if the rest holds.
-    invariant if kept.size == items.size { identical(kept, items) } else { holds(kept) }
+    invariant is_reduction(kept, items, holds)
 
     at = rng.below(kept.size)
     candidate = without(kept, at, at + 1)
@@ -132,8 +135,7 @@ fn cut_at_random<T: Copy + Owned>(items: [T], holds: pure fn([T]) -> Bool) -> Li
 
 // Tries to cut each run of 2 to `longest_turn` items, from the end, until its patience runs out.
 fn cut_runs<T: Copy + Owned>(items: [T], holds: pure fn([T]) -> Bool) -> List<T> {
-  claim result.size <= items.size and is_subsequence(result, items)
-  claim if result.size == items.size { identical(result, items) } else { holds(result) }
+  claim is_reduction(result, items, holds)
   claim if result.size == items.size and items.size <= patience {
     every last in 0..=items.size {
       every first in max(last - longest_turn, 0)..last - 1 {
@@ -152,7 +154,7 @@ fn cut_runs<T: Copy + Owned>(items: [T], holds: pure fn([T]) -> Bool) -> List<T>
       }
     }
 
-    invariant if kept.size == items.size { identical(kept, items) } else { holds(kept) }
+    invariant is_reduction(kept, items, holds)
 
     from = longest_cut(kept, end, holds) else {
       end -= 1
@@ -190,8 +192,7 @@ fn cut_alike<T: Copy + Owned>(
   text_of: pure fn(T) -> Text,
   holds: pure fn([T]) -> Bool,
 ) -> List<T> {
-  claim result.size <= items.size and is_subsequence(result, items)
-  claim if result.size == items.size { identical(result, items) } else { holds(result) }
+  claim is_reduction(result, items, holds)
 
   var counts = Map<Text, Int>(), kept = copy items
   for item in items { counts.increment(text_of(item)) }
@@ -212,8 +213,7 @@ fn cut_matching<T: Copy + Owned>(
   matches: pure fn(T) -> Bool,
   holds: pure fn([T]) -> Bool,
 ) -> List<T> {
-  claim result.size <= items.size and is_subsequence(result, items)
-  claim if result.size == items.size { identical(result, items) } else { holds(result) }
+  claim is_reduction(result, items, holds)
 
   var kept = copy items, candidate = copy items
   for at in reverse 0..items.size {
