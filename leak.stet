@@ -2,7 +2,7 @@
 
 part of telltale
 
-import ./reduce { reduce, reduce_with_turns, without }
+import ./reduce { reduce, reduce_thoroughly, without }
 import ./subsequence {
   cut_is_subsequence, is_subsequence, mapping_keeps_a_subsequence, subsequence_adds_nothing,
   subsequences_chain,

@@ -1,13 +1,17 @@
 // Cuts a list down to the items that matter.
+//
+// A group is some items that can only go together, such as one request for each worker in a ring.
+// `reduce` allows for groups in its wide cuts, so that a long list shrinks quickly, but it may
+// leave some behind. `reduce_thoroughly` goes on to look for those.
 
 import random
 import ./subsequence { cut_is_subsequence, is_subsequence, subsequences_chain }
 
-// The most items that may have to go together, as one turn of requests does in a ring of workers.
-const longest_turn = 32
+// Groups of more items than this aren't looked for.
+const largest_group = 32
 
-// Trying every run at an item takes 31 tries, where all of `reduce` takes about two. So that search
-// ends once this many items in a row have had to stay.
+// Trying each size of group at an item takes 31 tries, where all of `reduce` takes about two. So
+// `cut_adjacent` stops once this many items in a row have had to stay.
 const patience = 128
 
 // What each way of cutting promises: `kept` is `items` itself, or a part of it that still holds.
@@ -15,41 +19,6 @@ spec fn is_reduction<T>(kept: [T], items: [T], holds: pure fn([T]) -> Bool) -> B
   kept.size <= items.size
     and is_subsequence(kept, items)
     and if kept.size == items.size { identical(kept, items) } else { holds(kept) }
-}
-
-// Like `reduce`, but it also removes items that can only go together, if there are at most
-// `longest_turn` of them, and they're in a row or have the same text.
-pub fn reduce_with_turns<T: Copy + Owned>(
-  items: [T],
-  text_of: pure fn(T) -> Text,
-  holds: pure fn([T]) -> Bool,
-) -> List<T> {
-  claim every at in 0..result.size { not holds(without(result, at, at + 1)) }
-  claim is_reduction(result, items, holds)
-
-  // These are README.md's limits, so they don't follow the constants.
-  claim if result.size <= 128 {
-    every end in 0..=result.size {
-      every from in max(end - 32, 0)..end - 1 { not holds(without(result, from, end)) }
-    }
-  }
-
-  var kept = reduce(items, holds)
-  loop {
-    decreases kept.size
-
-    fewer_alike = cut_alike(kept, text_of, holds)
-    shorter = cut_runs(fewer_alike, holds)
-    if shorter.size == kept.size { return kept }
-
-    proof subsequences_chain(fewer_alike, kept, items)
-    proof subsequences_chain(shorter, fewer_alike, items)
-    kept = reduce(shorter, holds)
-    proof subsequences_chain(kept, shorter, items)
-
-    // A round may gain just a few items, so repeating it on a long list could take cubic time.
-    if kept.size > patience { return kept }
-  }
 }
 
 // Removes items for as long as `holds` stays true of the rest, which keep their order. No one item
@@ -73,11 +42,42 @@ pub fn reduce<T: Copy + Owned>(items: [T], holds: pure fn([T]) -> Bool) -> List<
   }
 }
 
-// Tries once to cut each run of `width` items. It starts from the end, because an action that's
-// only there for a later one can't go until that one has.
-//
-// A wide cut may only work if it's a whole number of turns. So after every other miss, it tries the
-// next of `longest_turn` widths, and in between it goes back to the last one that worked.
+// Reduces a list, and then removes the groups whose items are adjacent or have the same text.
+pub fn reduce_thoroughly<T: Copy + Owned>(
+  items: [T],
+  text_of: pure fn(T) -> Text,
+  holds: pure fn([T]) -> Bool,
+) -> List<T> {
+  claim every at in 0..result.size { not holds(without(result, at, at + 1)) }
+  claim is_reduction(result, items, holds)
+
+  // These are README.md's limits, so they don't follow the constants.
+  claim if result.size <= 128 {
+    every end in 0..=result.size {
+      every from in max(end - 32, 0)..end - 1 { not holds(without(result, from, end)) }
+    }
+  }
+
+  var kept = reduce(items, holds)
+  loop {
+    decreases kept.size
+
+    fewer_alike = cut_alike(kept, text_of, holds)
+    shorter = cut_adjacent(fewer_alike, holds)
+    if shorter.size == kept.size { return kept }
+
+    proof subsequences_chain(fewer_alike, kept, items)
+    proof subsequences_chain(shorter, fewer_alike, items)
+    kept = reduce(shorter, holds)
+    proof subsequences_chain(kept, shorter, items)
+
+    // A round may gain just a few items, so repeating it on a long list could take cubic time.
+    if kept.size > patience { return kept }
+  }
+}
+
+// Passes over the list once, and tries to cut about `width` items at a time. It starts from the
+// end, because an action that's only there for a later one can't go until that one has.
 fn sweep<T: Copy + Owned>(items: [T], width: Size, holds: pure fn([T]) -> Bool) -> List<T> {
   require width > 0
   claim is_reduction(result, items, holds)
@@ -93,8 +93,7 @@ fn sweep<T: Copy + Owned>(items: [T], width: Size, holds: pure fn([T]) -> Bool) 
       every at in end..items.size { not holds(without(items, at, at + 1)) }
     }
 
-    is_exploring = width >= longest_turn and misses % 2 == 1
-    cut_width = if is_exploring { width + misses / 2 % longest_turn } else { good_width }
+    cut_width = width_to_try(width, good_width, misses)
     from = max(end - cut_width, 0)
     candidate = without(kept, from, end)
     proof cut_is_subsequence(kept, from, end)
@@ -112,8 +111,17 @@ fn sweep<T: Copy + Owned>(items: [T], width: Size, holds: pure fn([T]) -> Bool) 
   kept
 }
 
+// A wide cut may only work if its width is a multiple of a group's size, which isn't known. But any
+// `largest_group` widths in a row include such a multiple. So after every other miss, a sweep tries
+// the next of those, and in between it goes back to `good_width`, the last one that worked.
+fn width_to_try(width: Size, good_width: Int, misses: Int) -> Int {
+  is_exploring = width >= largest_group and misses % 2 == 1
+  widths_tried = misses / 2
+  if is_exploring { width + widths_tried % largest_group } else { good_width }
+}
+
 // Tries to cut one item from anywhere, as many times as there are items. Where two kinds have to go
-// in turns, as deliveries and sales do, a sweep gets only a few, and this gets about half.
+// alternately, as deliveries and sales do, a sweep gets only a few, and this gets about half.
 fn cut_at_random<T: Copy + Owned>(items: [T], holds: pure fn([T]) -> Bool) -> List<T> {
   claim is_reduction(result, items, holds)
 
@@ -133,12 +141,12 @@ fn cut_at_random<T: Copy + Owned>(items: [T], holds: pure fn([T]) -> Bool) -> Li
   kept
 }
 
-// Tries to cut each run of 2 to `longest_turn` items, from the end, until its patience runs out.
-fn cut_runs<T: Copy + Owned>(items: [T], holds: pure fn([T]) -> Bool) -> List<T> {
+// Tries to cut each 2 to `largest_group` items in a row, from the end, until its patience runs out.
+fn cut_adjacent<T: Copy + Owned>(items: [T], holds: pure fn([T]) -> Bool) -> List<T> {
   claim is_reduction(result, items, holds)
   claim if result.size == items.size and items.size <= patience {
     every last in 0..=items.size {
-      every first in max(last - longest_turn, 0)..last - 1 {
+      every first in max(last - largest_group, 0)..last - 1 {
         not holds(without(items, first, last))
       }
     }
@@ -148,7 +156,7 @@ fn cut_runs<T: Copy + Owned>(items: [T], holds: pure fn([T]) -> Bool) -> List<T>
   while end >= 2 and last_cut - end < patience {
     invariant if kept.size == items.size {
       every last in end + 1..=items.size {
-        every first in max(last - longest_turn, 0)..last - 1 {
+        every first in max(last - largest_group, 0)..last - 1 {
           not holds(without(items, first, last))
         }
       }
@@ -170,23 +178,23 @@ fn cut_runs<T: Copy + Owned>(items: [T], holds: pure fn([T]) -> Bool) -> List<T>
   kept
 }
 
-// Where the longest run begins that can be cut from just before `end`.
+// Where the longest cut begins, of those that stop at `end` and leave a list that holds.
 fn longest_cut<T: Copy + Owned>(items: [T], end: Size, holds: pure fn([T]) -> Bool) -> Size? {
   require end <= items.size
   claim if result is some(from) {
     from < end and holds(without(items, from, end))
   } else {
-    every first in max(end - longest_turn, 0)..end - 1 { not holds(without(items, first, end)) }
+    every first in max(end - largest_group, 0)..end - 1 { not holds(without(items, first, end)) }
   }
 
-  for from in max(end - longest_turn, 0)..end - 1 {
+  for from in max(end - largest_group, 0)..end - 1 {
     if holds(without(items, from, end)) { return from }
   }
 
   none
 }
 
-// For each text that several items have, cuts the last of those, up to `longest_turn` at a time.
+// For each text that several items have, cuts the last of those, up to `largest_group` at a time.
 fn cut_alike<T: Copy + Owned>(
   items: [T],
   text_of: pure fn(T) -> Text,
@@ -224,7 +232,7 @@ fn cut_matching<T: Copy + Owned>(
     proof subsequences_chain(without(candidate, at, at + 1), candidate, items)
     candidate = without(candidate, at, at + 1)
     if holds(candidate) { kept = candidate }
-    if kept.size - candidate.size == longest_turn { break }
+    if kept.size - candidate.size == largest_group { break }
   }
 
   kept

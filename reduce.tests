@@ -30,7 +30,7 @@ test "the result still holds, and wouldn't without any one item" (numbers: List<
 
 // A sweep from one end makes little headway on these, however the runs and the items that have to
 // stay are laid out. Sweeps alone would exceed a test's limit on steps.
-test "long runs that can only go a little at a time, in turns, are reduced quickly" {
+test "two kinds of item that can only go alternately, a few at a time, are reduced quickly" {
   var rng = random.new(each(0..12)), numbers = List<Int>()
   (up, down) = (1 + rng.below(3), 1 + rng.below(3))
   (repeats, zeros) = (4_000 / (up + down), rng.below(4))

@@ -20,7 +20,7 @@ fn reduce_steps<World: System>(
 
   // With nothing to renumber, each try makes one list and not two.
   if variations.is_empty() {
-    needed = reduce_with_turns(
+    needed = reduce_thoroughly(
       script,
       action => "{action}",
       actions => leaks(original, changed, viewer, actions, []),
@@ -30,7 +30,7 @@ fn reduce_steps<World: System>(
   }
 
   all_steps = List.filled_by(script.size, at => at + 1)
-  kept = reduce_with_turns(
+  kept = reduce_thoroughly(
     all_steps,
     step => "{script[step - 1]}",
     steps => {
