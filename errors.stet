@@ -18,15 +18,18 @@ every other type is Observable {
   fn observed(self) -> Observation { :error("{self}") }
 }
 
-// What a client is sent of a standard error, as in `409, code "taken", message "in use"`.
+// What a viewer observes of a standard error, as in `409, code "taken", message "in use"`. That's
+// what the standard server sends her, and then the parts that only your own responses would.
 // Outcome.observation calls this for you, unless the error is wrapped or is one of several types.
 pub fn error_observation(failure: error.Error) -> Observation {
-  var parts: List<Text> = ["{failure.status}"]
-  (code, field) = (failure.client_code(), error.field_of(failure))
-  if not code.is_empty() { parts.push("code{quoted(code)}") }
-  parts.push(describe_message(failure))
-  if failure.status < 500 and not field.is_empty() { parts.push("field{quoted(field)}") }
-  parts.append(describe_headers(failure))
+  var parts = describe_response(failure)
+  parts.append(describe_unsent_parts(failure))
+  :error(parts.join(", "))
+}
+
+// The parts of an error that are meant for a client, though the standard server doesn't send them.
+fn describe_unsent_parts(failure: error.Error) -> List<Text> {
+  var parts = List<Text>()
   for problem in failure.problems() {
     parts.push("problem{quoted(problem.field)} {problem.kind}{quoted("{problem.reason}")}")
   }
@@ -36,7 +39,7 @@ pub fn error_observation(failure: error.Error) -> Observation {
     for (name, value) in values { parts.push("value {json.quote(name)} = {json.quote(value)}") }
   }
 
-  // A 5xx's attachments aren't sent.
+  // A 5xx's attachments aren't meant for a client.
   if failure.status < 500 {
     for (name, bytes) in failure.attachments() {
       value = if bytes.is_empty() { "" } else { " 0x{codec.hex(bytes)}" }
@@ -44,7 +47,7 @@ pub fn error_observation(failure: error.Error) -> Observation {
     }
   }
 
-  :error(parts.join(", "))
+  parts
 }
 
 // A space and the text, or nothing if it's empty. The quotes keep it from passing for other parts.

@@ -10,7 +10,7 @@ pub type Observation = reply(Text) | error(Text) | count(name: Text, value: Int)
 pub type Outcome<Reply, Failure> = replied(Reply) | failed(Failure)
 
 // What a viewer observes if she's sent the whole reply or failure. A failure whose type is std's
-// error.Error is observed as its client is sent it, and anything else as it prints.
+// error.Error is observed by `error_observation`, and anything else as it prints.
 pub fn Outcome.observation<Reply: Shown, Failure: Observable>(self) -> Observation {
   match self {
     :replied(reply) => :reply("{reply}")

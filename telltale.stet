@@ -10,7 +10,7 @@
 pub module
 
 // The code.
-part system, errors, responses, variations, run, compare, pairs, search, leak, steps, matches
+part system, errors, standard_server, variations, run, compare, pairs, search, leak, steps, matches
 part report, describe
 
 // What's claimed of it. terms/findings.stet has the main promise.

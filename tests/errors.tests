@@ -1,4 +1,5 @@
-// A standard error is observed as just what its client is sent.
+// Examples of how a standard error is observed: by what the standard server sends, and by its
+// problems, sentence and attachments, but never by what only reaches the log.
 
 import error { Cause, Error, Problem }
 import telltale { Counts, Observable, Observation, Outcome, Report, System }

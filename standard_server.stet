@@ -1,7 +1,19 @@
-// Where the standard server's response to an error isn't what the error's own methods say. A
-// package that needs no grants can't import the server, so tests/served.tests checks these rules.
+// What the standard server, `http.serve` with `http.json_errors`, sends for an error. A package
+// that needs no grants can't import the server, so its rules are restated here, and
+// tests/standard_server.tests checks them against the real one.
 
 part of telltale
+
+// What a client can tell from the response: its status, then its body, and then its headers.
+fn describe_response(failure: error.Error) -> List<Text> {
+  var parts: List<Text> = ["{failure.status}"]
+  (code, field) = (failure.client_code(), error.field_of(failure))
+  if not code.is_empty() { parts.push("code{quoted(code)}") }
+  parts.push(describe_message(failure))
+  if failure.status < 500 and not field.is_empty() { parts.push("field{quoted(field)}") }
+  parts.append(describe_headers(failure))
+  parts
+}
 
 fn describe_message(failure: error.Error) -> Text {
   message = "message{quoted(failure.public_message())}"
@@ -23,6 +35,9 @@ fn describe_message(failure: error.Error) -> Text {
 
 // The headers in which two responses with one status and one code can differ.
 fn describe_headers(failure: error.Error) -> List<Text> {
+  // The server tells a stranger nothing about itself. She gets none of the headers below, nor the
+  // Allow that every other 405 has, nor the x-request-id that every other 5xx has. Those two go
+  // without saying otherwise, so it's their absence that has to be observed.
   if is_for_a_stranger(failure) {
     return match failure.status {
       405 => ["no allowed methods"]
@@ -42,6 +57,7 @@ fn describe_headers(failure: error.Error) -> List<Text> {
   headers
 }
 
+// The seconds in a read's Retry-After. There's none if the error's outcome is unknown.
 fn sent_retry_after(failure: error.Error) -> Int? {
   if failure.cause is :unknown { return none }
   if failure.retry_after() is some(seconds) { return seconds }

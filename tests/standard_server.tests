@@ -1,4 +1,4 @@
-// Standard errors are observed as the standard server sends them. These tests ask the server
+// Checks observations against the responses of a real standard server. These tests ask the server
 // itself, and know none of its rules.
 
 import error { Cause, Error, Problem, Sentence, Source }

@@ -1,11 +1,12 @@
-// Two standard errors are observed alike exactly if their clients are sent the same. These tests
-// draw the errors, and know nothing of how an observation is laid out.
+// Checks observations against a model of an error's parts, including those that the standard server
+// doesn't send. Two errors have to be observed alike exactly if those parts agree. These tests draw
+// the errors, and know nothing of how an observation is laid out.
 
 import error { Error, Problem, ProblemKind, Sentence }
 import telltale { Observation, Outcome }
 
-// All that the client is sent.
-data Sent {
+// All that a client may be shown, by the standard server or by the developer's own responses.
+data VisibleParts {
   status: u16,
   code: Text,
   message: Text,
@@ -16,9 +17,9 @@ data Sent {
   attachments: List<(Text, List<u8>)>,
 }
 
-// These errors have no cause or source of their own. served.tests covers those that do.
-fn sent(e: Error) -> Sent {
-  Sent {
+// These errors have no cause or source of their own. standard_server.tests covers those that do.
+fn visible_parts(e: Error) -> VisibleParts {
+  VisibleParts {
     status: e.status,
     code: e.client_code(),
     message: if sends_its_reason(e) { e.client_code() } else { e.public_message() },
@@ -46,7 +47,7 @@ fn text_of(e: Error) -> Text {
 }
 
 fn is_judged_rightly(a: Error, b: Error) -> Bool {
-  (observed(a) == observed(b)) == (sent(a) == sent(b))
+  (observed(a) == observed(b)) == (visible_parts(a) == visible_parts(b))
 }
 
 // These are on both sides of each rule that goes by the status.
@@ -100,7 +101,7 @@ fn error_with(status: u16, edits: [Edit]) -> Error {
   e
 }
 
-test "errors that nearly agree are told apart exactly if they're sent apart" (edits: List<Edit>) {
+test "errors that nearly agree are told apart exactly if a part differs" (edits: List<Edit>) {
   for status in statuses {
     e = error_with(status, edits)
     expect text_of(e).starts_with("{e.status}")
