@@ -122,63 +122,6 @@ test "undoing a discarded change isn't a pass" {
   expect finding.counts == Counts { discarded: 6, unchanged: 2 }
 }
 
-// Moving a key to the end of a Map leaves it equal, but changes how it's listed.
-data Listing { sizes: Map<Text, Int> }
-
-Listing is System {
-  fn step(edit self, _action: Int) -> Map<Text, Int> { @sizes }
-
-  fn observe_step(
-    self,
-    _viewer: Text,
-    _action: Int,
-    outcome: Outcome<Map<Text, Int>, Self.Failure>,
-  ) -> List<Observation> {
-    [outcome.observation()]
-  }
-
-  fn may_know(self, _viewer: Text) -> Map<Text, Int> { @sizes }
-  fn hidden_changes(self, _viewer: Text) -> List<Text> { @sizes.keys() }
-
-  fn apply(edit self, key: Text) {
-    size = @sizes.swap_remove(key) else panic("this change wasn't offered")
-    @sizes[key] = size
-  }
-}
-
-test "worlds that are equal are still run, so a hidden order can leak" {
-  report = telltale.check(Listing { sizes: Map.of_pairs([("a", 1), ("b", 2)]) }, ["bo"], [1])
-  expect report.findings[0].verdict is :leak(leak) and leak.changes == ["a"]
-}
-
-// Each step replies with the hidden number. The mean of no readings is a NaN.
-data Meter { mean: F64, hidden: Int = 0, offer: Int }
-
-Meter is System {
-  fn step(edit self, _action: Int) -> Int { @hidden }
-
-  fn observe_step(
-    self,
-    _viewer: Text,
-    _action: Int,
-    outcome: Outcome<Int, Self.Failure>,
-  ) -> List<Observation> {
-    [outcome.observation()]
-  }
-
-  fn may_know(self, _viewer: Text) -> Int { 0 }
-  fn hidden_changes(self, _viewer: Text) -> List<Int> { [@offer] }
-  fn apply(edit self, change: Int) { @hidden += change }
-}
-
-test "a NaN in the world doesn't make a pass of a change that does nothing, or hide a leak" {
-  idle = telltale.check(Meter { mean: 0.0 / 0.0, offer: 0 }, ["bo"], [1])
-  expect idle.findings[0].verdict is :inconclusive(:not_comparable) and not idle.is_clean()
-
-  leaking = telltale.check(Meter { mean: 0.0 / 0.0, offer: 1 }, ["bo"], [1])
-  expect leaking.findings[0].verdict is :leak(_)
-}
-
 // Each action adds to the viewer's stock, and 0 asks about it. If she's nearly out, she's told how
 // much another shop has.
 data Shop { stock: Int = 0, others_stock: Int = 0 }

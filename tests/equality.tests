@@ -1,7 +1,65 @@
-// Systems whose values == misjudges. It overlooks a Set's order and a zero's sign, and it says that
-// a NaN differs from itself.
+// Systems whose values == misjudges. It overlooks a Map's or a Set's order and a zero's sign, and
+// it says that a NaN differs from itself.
 
 import telltale { Counts, NotHidden, Observation, Outcome, System, Variation }
+import ./helpers { leak_of }
+
+// Moving a key to the end of a Map leaves it equal, but changes how it's listed.
+data Listing { sizes: Map<Text, Int> }
+
+Listing is System {
+  fn step(edit self, _action: Int) -> Map<Text, Int> { @sizes }
+
+  fn observe_step(
+    self,
+    _viewer: Text,
+    _action: Int,
+    outcome: Outcome<Map<Text, Int>, Self.Failure>,
+  ) -> List<Observation> {
+    [outcome.observation()]
+  }
+
+  fn may_know(self, _viewer: Text) -> Map<Text, Int> { @sizes }
+  fn hidden_changes(self, _viewer: Text) -> List<Text> { @sizes.keys() }
+
+  fn apply(edit self, key: Text) {
+    size = @sizes.swap_remove(key) else panic("this change wasn't offered")
+    @sizes[key] = size
+  }
+}
+
+test "worlds that are equal are still run, so a hidden order can leak" {
+  report = telltale.check(Listing { sizes: Map.of_pairs([("a", 1), ("b", 2)]) }, ["bo"], [1])
+  expect report.findings[0].verdict is :leak(leak) and leak.changes == ["a"]
+}
+
+// Each step replies with the hidden number. The mean of no readings is a NaN.
+data Meter { mean: F64, hidden: Int = 0, offer: Int }
+
+Meter is System {
+  fn step(edit self, _action: Int) -> Int { @hidden }
+
+  fn observe_step(
+    self,
+    _viewer: Text,
+    _action: Int,
+    outcome: Outcome<Int, Self.Failure>,
+  ) -> List<Observation> {
+    [outcome.observation()]
+  }
+
+  fn may_know(self, _viewer: Text) -> Int { 0 }
+  fn hidden_changes(self, _viewer: Text) -> List<Int> { [@offer] }
+  fn apply(edit self, change: Int) { @hidden += change }
+}
+
+test "a NaN in the world doesn't make a pass of a change that does nothing, or hide a leak" {
+  idle = telltale.check(Meter { mean: 0.0 / 0.0, offer: 0 }, ["bo"], [1])
+  expect idle.findings[0].verdict is :inconclusive(:not_comparable) and not idle.is_clean()
+
+  leaking = telltale.check(Meter { mean: 0.0 / 0.0, offer: 1 }, ["bo"], [1])
+  expect leaking.findings[0].verdict is :leak(_)
+}
 
 // The first name of the Set that's pinned shows, and only "b" makes a difference.
 data Shelf { names: Set<Text>, pinned: Text = "" }
@@ -32,7 +90,7 @@ Shelf is System {
 
 test "a change stays if the next is only == to one that's on offer without it" {
   report = telltale.check(Shelf { names: Set.of(["a", "b"]) }, ["bo"], [1])
-  :leak(leak) = report.findings[0].verdict else panic("the leak was missed")
+  leak = leak_of(report.findings[0])
   expect "{leak.changes}" == `[reverse_names, pin(Set { "b", "a" })]`
 }
 
@@ -83,14 +141,14 @@ Gauge is System {
 test "a change that isn't needed goes, though the one beside it holds a NaN" {
   offer = each(1.0, 0.0 / 0.0)
   report = telltale.check(Gauge { offers: [offer] }, ["bo"], ["audit", "read"])
-  :leak(leak) = report.findings[0].verdict else panic("the leak was missed")
+  leak = leak_of(report.findings[0])
   expect "{leak.changes}" == "[set({offer})]" and leak.script == ["read"]
 }
 
 test "of two changes that print alike, the one that leaks is kept" {
   report =
     telltale.check(Gauge { offers: each([0.0, -0.0], [-0.0, 0.0]) }, ["bo"], ["audit", "read"])
-  :leak(leak) = report.findings[0].verdict else panic("the leak was missed")
+  leak = leak_of(report.findings[0])
   expect leak.changes is [:set(reading)] and reading.bits() == (-0.0).bits()
 }
 

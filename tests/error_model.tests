@@ -3,7 +3,7 @@
 // the errors, and know nothing of how an observation is laid out.
 
 import error { Error, Problem, ProblemKind, Sentence }
-import telltale { Observation, Outcome }
+import ./helpers { observed }
 
 // All that a client may be shown, by the standard server or by the developer's own responses.
 data VisibleParts {
@@ -38,8 +38,6 @@ fn sends_its_reason(e: Error) -> Bool {
     and "{e.reason}" is "taken" | "reserved"
     and "{e.client_message() else ""}" == ""
 }
-
-fn observed(e: Error) -> Observation { Outcome<Text, Error>.failed(e).observation() }
 
 fn text_of(e: Error) -> Text {
   :error(text) = observed(e) else panic("an error was observed as something else")

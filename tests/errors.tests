@@ -2,39 +2,12 @@
 // problems, sentence and attachments, but never by what only reaches the log.
 
 import error { Cause, Error, Problem }
-import telltale { Counts, Observable, Observation, Outcome, Report, System }
-
-// The private page fails with the first error, and with the second after the hidden change.
-type Site { first: Error, second: Error, is_changed: Bool = false }
-
-// An Error has no ==.
-Site is Equal {
-  fn equals(self, other: Site) -> Bool { @is_changed == other.is_changed }
-}
-
-Site is System {
-  fn step(edit self, page: Text) -> Text fails Error {
-    if page == "home" { return "welcome" }
-    fail if @is_changed { @second } else { @first }
-  }
-
-  fn observe_step(
-    self,
-    _viewer: Text,
-    _page: Text,
-    outcome: Outcome<Text, Error>,
-  ) -> List<Observation> {
-    [outcome.observation()]
-  }
-
-  fn may_know(self, _viewer: Text) -> Int { 0 }
-
-  fn hidden_changes(self, _viewer: Text) -> List<Text> { ["a page"] }
-  fn apply(edit self, _change: Text) { @is_changed = true }
-}
+import telltale { Counts, Outcome, Report }
+import ./helpers { observed }
+import ./site { Site }
 
 fn report_on(first: Error, second: Error) -> Report<Site> {
-  telltale.check(Site { first, second }, ["bo"], ["home", "private"])
+  telltale.check(Site(first, second), ["bo"], ["home", "private"])
 }
 
 fn leaks_at_private(first: Error, second: Error) -> Bool {
@@ -163,10 +136,6 @@ test "what only reaches the log is no leak" {
 
 test "a code isn't taken for the start of a message" {
   expect leaks_at_private(error.conflict("in use", code: "taken"), error.conflict("taken in use"))
-}
-
-fn observed<Failure: Observable>(take failure: Failure) -> Observation {
-  Outcome<Text, Failure>.failed(failure).observation()
 }
 
 test "an error reads as its status, and then the parts that it has" {

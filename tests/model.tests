@@ -3,6 +3,7 @@
 
 import random
 import telltale { Comparison, Counts, Finding, Gap, Leak, NotHidden, Observation }
+import ./helpers { leak_of }
 import ./machines { Machine, action_count, random_machine, viewer_count }
 
 // One viewer of one machine.
@@ -129,7 +130,7 @@ fn expect_finding(
 
   expect finding.counts == Counts { ..counts, leaked: leaking.size }
   if leaking.first() is some(first) {
-    :leak(leak) = finding.verdict else panic("the leak was missed")
+    leak = leak_of(finding)
     expect_reduced(model, first, script, leak)
     kinds.add("leak of {min(leak.changes.size, 2)} changes and {min(leak.step, 2)} steps")
     if leak.changes.size < first.changes.size { kinds.add("a change was left out") }

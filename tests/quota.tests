@@ -1,6 +1,7 @@
 // A leak that needs many data changes. A test's limit on steps stops one that takes cubic time.
 
 import telltale { Counts, Finding, Observation, Outcome, System }
+import ./helpers { leak_of }
 
 // Ann and Bo share a quota of notes, and each change gives Ann one more.
 data Quota { quota: Int, notes: Int = 0 }
@@ -84,6 +85,6 @@ Notebook is System {
 test "many changes are reduced within a test's limit, whatever is on offer" {
   offers: Offers = each(:always_the_same, :numbered, :also_a_draft_at(0), :also_a_draft_at(400))
   report = telltale.check(Notebook { offers }, ["bo"], ["add"], notebook_quota)
-  :leak(leak) = report.findings[0].verdict else panic("the leak was missed")
+  leak = leak_of(report.findings[0])
   expect leak.changes.size == notebook_quota and not leak.changes.any(note => note.is_draft)
 }

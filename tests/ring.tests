@@ -2,6 +2,7 @@
 
 import random
 import telltale { Counts, Leak, Observation, Outcome, System, Variation, VariedStep }
+import ./helpers { leak_of }
 
 // Signing in and setting the secret go to no worker.
 type Action = by_ann(page: Int) | by_bo | sign_in | set_secret
@@ -47,9 +48,9 @@ Ring is System {
 
 fn anns(count: Size) -> List<Action> { List.filled(count, Action.by_ann(0)) }
 
-fn leak_of(start: Ring, script: [Action]) -> Leak<Ring> {
+fn secret_leak(start: Ring, script: [Action]) -> Leak<Ring> {
   finding = telltale.check(start, ["bo"], script).findings[0]
-  :leak(leak) = finding.verdict else panic("the leak was missed")
+  leak = leak_of(finding)
   expect finding.counts == Counts { leaked: 2 } and leak.changes == [1]
   expect leak.step == leak.script.size
   leak
@@ -57,17 +58,17 @@ fn leak_of(start: Ring, script: [Action]) -> Leak<Ring> {
 
 test "whole turns of requests go" {
   (workers, requests) = each((8, 1_000), (32, 100_000))
-  expect leak_of(Ring { workers }, anns(requests) + [:by_bo]).script == [:by_bo]
+  expect secret_leak(Ring { workers }, anns(requests) + [:by_bo]).script == [:by_bo]
 }
 
 test "the part of a turn that leads to the secret stays" {
-  expect leak_of(Ring { workers: 8, keeper: 3 }, anns(1_003) + [:by_bo]).script
+  expect secret_leak(Ring { workers: 8, keeper: 3 }, anns(1_003) + [:by_bo]).script
     == anns(3) + [:by_bo]
 }
 
 test "turns go from between two actions that have to stay" {
   script = [Action.sign_in] + anns(1_000) + [:by_bo]
-  expect leak_of(Ring { workers: 8, sign_ins_due: 1 }, script).script == [:sign_in, :by_bo]
+  expect secret_leak(Ring { workers: 8, sign_ins_due: 1 }, script).script == [:sign_in, :by_bo]
 }
 
 // Ann makes a drawn number of requests before each of Bo's sign-ins, and before Bo's request.
@@ -82,7 +83,7 @@ fn drawn_leak(workers: Int, sign_ins: Int, are_alike: Bool) -> Leak<Ring> {
     requests += count
   }
 
-  leak_of(Ring { workers, keeper: requests % workers, sign_ins_due: sign_ins }, script)
+  secret_leak(Ring { workers, keeper: requests % workers, sign_ins_due: sign_ins }, script)
 }
 
 test "no whole turn of requests is left in a row, in any ring of up to 32" {
@@ -102,14 +103,14 @@ test "no whole turn of like requests is left, even around actions that have to s
 test "turns go from a leak that needs hundreds of actions" {
   (workers, sign_ins) = (each(2, 7, 31, 32), List.filled(300, Action.sign_in))
   script = anns(workers * each(1, 50)) + sign_ins + [:by_bo]
-  expect leak_of(Ring { workers, sign_ins_due: 300 }, script).script == sign_ins + [:by_bo]
+  expect secret_leak(Ring { workers, sign_ins_due: 300 }, script).script == sign_ins + [:by_bo]
 }
 
 test "turns go from around a varied step" {
   workers = each(1..=32)
   script = anns(workers * 20) + [:set_secret] + anns(workers * 30) + [:by_bo]
   report = telltale.check(Ring { workers, offers: [] }, ["bo"], script)
-  :leak(leak) = report.findings[0].verdict else panic("the leak was missed")
+  leak = leak_of(report.findings[0])
   expect leak.script == [:set_secret, :by_bo]
   expect leak.variations == [VariedStep { step: 1, variation: :left_out }]
 }

@@ -1,21 +1,22 @@
 // Checks that are asked to set aside the pairs that aren't hidden.
 
 import telltale { Counts, NotHidden, Report }
+import ./helpers { leak_of }
 import ./tracker { Action, Customer, Tracker, left_out, mended }
 
-fn check_bo(start: Tracker, script: [Action], max_changes: Int = 2) -> Report<Tracker> {
+fn check_setting_aside(start: Tracker, script: [Action], max_changes: Int = 2) -> Report<Tracker> {
   telltale.check(start, [Customer.bo], script, max_changes, when_not_hidden: :set_aside)
 }
 
 const with_gift: List<Action> = [:search(:ann, "layoffs"), :give, :ask(:bo)]
 
 test "pairs that are set aside are counted apart, and the report can be clean" {
-  report = check_bo(mended, with_gift)
+  report = check_setting_aside(mended, with_gift)
   expect report.is_clean()
   expect "{report}"
     == "bo: no leak (pairs: 2 same, 0 leaked, 0 discarded, 0 unchanged, 3 set aside)"
 
-  single = check_bo(mended, with_gift, 1).findings[0]
+  single = check_setting_aside(mended, with_gift, 1).findings[0]
   expect single.verdict is :no_leak and single.counts == Counts { same: 2, set_aside: 1 }
 }
 
@@ -30,8 +31,8 @@ test "a pair that isn't hidden fails a check that doesn't ask, and is refused by
 
 // Expects the leak of Ann's search, and returns the counts.
 fn counts_with_leak(script: [Action]) -> Counts {
-  finding = check_bo(Tracker {}, script).findings[0]
-  :leak(leak) = finding.verdict else panic("the leak was missed")
+  finding = check_setting_aside(Tracker {}, script).findings[0]
+  leak = leak_of(finding)
   expect leak.script == [:search(:ann, "layoffs"), :ask(:bo)]
   expect leak.variations == [left_out(1)] and leak.step == 2
   finding.counts
@@ -50,7 +51,7 @@ test "a pair that leaks before it stops being hidden isn't set aside" {
 test "a leak that needs two variations is found after a shorter pair has been set aside" {
   start = Tracker { notes: [1, 0], flaw: :cats_with_note }
   script: List<Action> = [:give, :search(:ann, "cats"), :search(:ann, "cats"), :ask(:bo)]
-  finding = check_bo(start, script).findings[0]
+  finding = check_setting_aside(start, script).findings[0]
   expect finding.counts == Counts { same: 4, leaked: 1, unchanged: 3, set_aside: 5 }
 
   // Reducing drops one search along with its variation.
@@ -67,7 +68,7 @@ test "a pair that differs in a published fact is discarded, and not set aside" {
 
 test "data changes are judged together, even if the first alone was set aside" {
   start = Tracker { ..mended, offers: [:extra_note, :add_to_bo(1), :add_to_bo(-1)] }
-  finding = check_bo(start, [:ask(:bo)]).findings[0]
+  finding = check_setting_aside(start, [:ask(:bo)]).findings[0]
   expect finding.verdict is :no_leak
   expect finding.counts == Counts { same: 2, unchanged: 2, set_aside: 8 }
 }
@@ -80,14 +81,14 @@ test "each viewer has her own count, and one's pairs don't hide another's leak" 
 }
 
 test "setting every pair aside isn't a pass" {
-  report = check_bo(mended, [:ask(:bo), :give, :ask(:bo)])
+  report = check_setting_aside(mended, [:ask(:bo), :give, :ask(:bo)])
   expect report.findings[0].verdict is :inconclusive(:no_changes) and not report.is_clean()
   expect report.findings[0].counts == Counts { set_aside: 1 }
   expect "{report}".starts_with("bo: inconclusive, since every pair was set aside or unchanged (")
 }
 
 test "what's only observed after a change that's set aside doesn't make a pass" {
-  finding = check_bo(mended, [:give, :ask(:bo), :search(:ann, "layoffs")]).findings[0]
+  finding = check_setting_aside(mended, [:give, :ask(:bo), :search(:ann, "layoffs")]).findings[0]
   expect finding.verdict is :inconclusive(:nothing_observed_after)
   expect finding.counts == Counts { same: 2, set_aside: 3 }
 }

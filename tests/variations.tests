@@ -1,15 +1,11 @@
 // Checks in which what another customer does is varied.
 
-import telltale { Counts, Finding, Leak, NotHidden }
+import telltale { Counts, Finding, NotHidden }
+import ./helpers { leak_of }
 import ./tracker { Action, Customer, Tracker, cats, left_out, mended, two_searches }
 
 fn check_bo(start: Tracker, script: [Action], max_changes: Int = 2) -> Finding<Tracker> {
   telltale.check(start, [Customer.bo], script, max_changes).findings[0]
-}
-
-fn leak_of(finding: Finding<Tracker>) -> Leak<Tracker> {
-  :leak(leak) = finding.verdict else panic("the leak was missed")
-  leak
 }
 
 fn passes_with(finding: Finding<Tracker>, counts: Counts) -> Bool {

@@ -5,6 +5,7 @@ import random
 import telltale {
   Comparison, Counts, Gap, Leak, NotHidden, Observation, Variation, VariedStep, WhenNotHidden,
 }
+import ./helpers { leak_of }
 import ./machines { Machine, action_count, offered_variations, random_machine, varied_action_count }
 
 data Model { machine: Machine, viewer: Int }
@@ -133,7 +134,7 @@ fn expect_agreement(seed: u64, when_not_hidden: WhenNotHidden) -> Text {
   aside = if counts.set_aside > 0 { ", some set aside" } else { "" }
   expect finding.counts == Counts { ..counts, leaked: leaking.size }
   if leaking.first() is some(first) {
-    :leak(leak) = finding.verdict else panic("the leak was missed")
+    leak = leak_of(finding)
     expect_reduced(model, first, leak)
     if leak.variations.size < first.variations().size { return "a variation was dropped{aside}" }
     return "leak, with {size_of(leak.changes, leak.variations)}{aside}"

@@ -2,22 +2,18 @@
 
 import error { Error, Problem }
 import telltale { Observation, Outcome, System }
+import ./helpers { leak_of, observed }
+import ./site { Site }
 
 type Refusal = closed | http(Error)
 
-// The private page fails with the first error, and with the second after the hidden change.
-type Site { first: Error, second: Error, is_changed: Bool = false }
+// A site with a shop that's closed, whose other failures are wrapped.
+data Wrapper { site: Site }
 
-// An Error has no ==.
-Site is Equal {
-  fn equals(self, other: Site) -> Bool { @is_changed == other.is_changed }
-}
-
-Site is System {
+Wrapper is System {
   fn step(edit self, page: Text) -> Text fails Refusal {
-    if page == "home" { return "welcome" }
     if page == "shop" { fail :closed }
-    fail :http(if @is_changed { @second } else { @first })
+    @site.step(page) catch e { fail :http(e) }
   }
 
   fn observe_step(
@@ -32,16 +28,10 @@ Site is System {
     }
   }
 
-  fn may_know(self, _viewer: Text) -> Int { 0 }
-
-  fn hidden_changes(self, _viewer: Text) -> List<Text> {
-    if @is_changed { [] } else { ["a page"] }
-  }
-
-  fn apply(edit self, _change: Text) { @is_changed = true }
+  fn may_know(self, viewer: Text) -> Int { @site.may_know(viewer) }
+  fn hidden_changes(self, viewer: Text) -> List<Text> { @site.hidden_changes(viewer) }
+  fn apply(edit self, change: Text) { @site.apply(change) }
 }
-
-fn unwrapped(e: Error) -> Observation { Outcome<Text, Error>.failed(e).observation() }
 
 test "a wrapped error leaks with the same observations as a bare one" {
   (busy, form, held) =
@@ -55,16 +45,16 @@ test "a wrapped error leaks with the same observations as a bare one" {
   ]
 
   (first, second) = pairs[each(0..4)]
-  report = telltale.check(Site { first, second }, ["bo"], ["home", "private"])
-  :leak(leak) = report.findings[0].verdict else panic("the leak was missed")
+  report = telltale.check(Wrapper { site: Site(first, second) }, ["bo"], ["home", "private"])
+  leak = leak_of(report.findings[0])
   expect leak.step == 1 and leak.script == ["private"]
-  expect leak.original.observations[1] == [unwrapped(first)]
-  expect leak.changed.observations[1] == [unwrapped(second)]
+  expect leak.original.observations[1] == [observed(first)]
+  expect leak.changed.observations[1] == [observed(second)]
 }
 
 test "the failure's other case is observed as it prints" {
-  site = Site { first: error.not_found(), second: error.forbidden() }
-  expect telltale.run(site, "bo", ["shop"]).observations[1] == [:error("closed")]
+  site = Site(error.not_found(), error.forbidden())
+  expect telltale.run(Wrapper { site }, "bo", ["shop"]).observations[1] == [:error("closed")]
 }
 
 data Busy {}
@@ -99,5 +89,5 @@ Queue is System {
 test "one of several types is observed as it prints, unless the error is taken out" {
   expect telltale.run(Queue {}, false, ["private"]).observations[1] == [:error("no such page")]
   expect telltale.run(Queue {}, true, ["private", "home"]).observations
-    == [[], [unwrapped(error.forbidden("no such page"))], [:error("{Busy {}}")]]
+    == [[], [observed(error.forbidden("no such page"))], [:error("{Busy {}}")]]
 }
