@@ -36,4 +36,3 @@
 - When reducing leaves out a data change, a later one may be swapped for another on offer that prints
   the same.
 - The same check always gives the same report.
-- A panic in my code isn't an observation. It stops the check.
