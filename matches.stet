@@ -108,8 +108,6 @@ spec fn begins_a_match<World: System>(
   wanted: [World.Change],
   viewer: World.Viewer,
 ) -> Bool {
-  opaque
-
   changes.size <= wanted.size
     and are_changes_offered(start, changes, viewer)
     and texts_of(changes) == texts_of(wanted[..changes.size])

@@ -33,8 +33,6 @@ spec fn was_compared<World: System>(
   script: [World.Action],
   max_changes: Int,
 ) -> Bool {
-  opaque
-
   any pair in pairs_up_to(start, viewer, script, max_changes) {
     changed = world_after_changes(start, pair.changes)
     agrees_before(start, changed, viewer, script, pair.variations, script.size + 1)

@@ -12,8 +12,6 @@ spec fn Search.accounts_for(
   viewer: World.Viewer,
   script: [World.Action],
 ) -> Bool {
-  opaque
-
   endings = endings_of(start, pairs, viewer, script)
   @counts.tallies(endings, before.counts)
     and @differs_from == earlier_of(before.differs_from, earliest_difference(endings))
@@ -74,7 +72,7 @@ spec fn keeps_a_leak<World: System>(
   viewer: World.Viewer,
   script: [World.Action],
 ) -> Bool {
-  opaque
+  opaque  // Without this, the proof of check_viewer reaches the prover's limit.
 
   if found.first_leak is some(pair) {
     pair.is_offered(start, viewer, script)

@@ -52,7 +52,7 @@ spec fn first_leaks_at<World: System>(
   variations: [VariedStep<World.Action>],
   step: Int,
 ) -> Bool {
-  opaque
+  opaque  // Without this, the proofs of reduce_leak and check_viewer reach the prover's limit.
 
   0 <= step <= script.size
     and a.may_know(viewer) == b.may_know(viewer)
@@ -73,7 +73,7 @@ spec fn is_refused_at<World: System>(
   variations: [VariedStep<World.Action>],
   step: Int,
 ) -> Bool {
-  opaque
+  opaque  // Without this, the proof of one_is_not_hidden reaches the prover's limit.
 
   unchanged = world_without_change_at(a, b, script, variations, step)
   changed = world_at(b, script, variations, step)

@@ -1,6 +1,9 @@
 // The package's main promise, which `check` claims of each finding. The rest of this folder defines
 // the terms that it's written in, each file using those before it: runs, comparisons, offers,
 // endings and leaks. No code calls any of them.
+//
+// `opaque` doesn't change what a term means. It has the prover look inside only as a last resort,
+// which keeps a proof that just passes the term along from getting lost in it.
 
 part of telltale
 
@@ -13,8 +16,6 @@ spec fn Finding.is_right(
   script: [World.Action],
   max_changes: Int,
 ) -> Bool {
-  opaque
-
   if not is_known_comparable(start, viewer) {
     return identical(@viewer, viewer)
       and @counts == Counts {}
@@ -67,8 +68,6 @@ spec fn has_witness<World: System>(
   script: [World.Action],
   endings: [Ending?],
 ) -> Bool {
-  opaque
-
   any ending in endings {
     ending is some(:same(step)) and sees_from(start, viewer, script, step)
   }
@@ -81,8 +80,6 @@ spec fn no_pair_leaks<World: System>(
   script: [World.Action],
   max_changes: Int,
 ) -> Bool {
-  opaque
-
   every pair: Pair<World> {
     if 1 <= pair.size() <= max_changes and pair.is_offered(start, viewer, script) {
       pair.ending(start, viewer, script) is some(ending) and ending != :leaked
@@ -98,8 +95,6 @@ spec fn all_pairs_are_hidden<World: System>(
   script: [World.Action],
   max_changes: Int,
 ) -> Bool {
-  opaque
-
   every pair: Pair<World> {
     if 1 <= pair.size() <= max_changes and pair.is_offered(start, viewer, script) {
       is_pair_hidden(start, pair, viewer, script)
@@ -137,7 +132,7 @@ spec fn Pair.alters_what_is_known(
   script: [World.Action],
   step: Int,
 ) -> Bool {
-  opaque
+  opaque  // Without this, the proof of one_is_not_hidden reaches the prover's limit.
 
   changed = world_after_changes(start, @changes)
   not identical(

@@ -13,7 +13,7 @@ spec fn Leak.is_real(self) -> Bool {
 
 // Whether dropping any one step, variation or data change would lose the leak.
 spec fn Leak.is_reduced(self) -> Bool {
-  opaque
+  opaque  // Without this, the proofs of check and check_viewer take several times as long.
 
   needs_every_step(@original.start, @changed.start, @viewer, @script, @variations)
     and (every at in 0..@variations.size {
@@ -37,8 +37,6 @@ spec fn needs_every_step<World: System>(
   script: [World.Action],
   variations: [VariedStep<World.Action>],
 ) -> Bool {
-  opaque
-
   every at in 0..script.size {
     not leaks(a, b, viewer, without(script, at, at + 1), without_step(variations, at + 1))
   }

@@ -86,8 +86,6 @@ spec fn extensions<World: System>(
   viewer: World.Viewer,
   variations: [VariedStep<World.Action>],
 ) -> List<Pair<World>> {
-  opaque
-
   if earlier.variations.last() is some(last) {
     return earlier.followed_by_each(later_than(last.step, variations))
   }

@@ -107,7 +107,7 @@ spec fn sees_from<World: System>(
   script: [World.Action],
   from: Int,
 ) -> Bool {
-  opaque
+  opaque  // Without this, the proof of check_viewer takes several times as long.
 
   any step in from..=script.size { seen_at(start, viewer, script, [], step).size > 0 }
 }
@@ -119,8 +119,6 @@ spec fn is_record_of<World: System>(
   script: [World.Action],
   variations: [VariedStep<World.Action>],
 ) -> Bool {
-  opaque
-
   record.observations.size == script.size + 1 and every step, seen in record.observations {
     seen == seen_at(record.start, viewer, script, variations, step)
   }
