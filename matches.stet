@@ -38,8 +38,10 @@ fn offered_matches<World: System>(
 
   var matches: List<List<World.Change>> = [[]]
   while matches.any(begun => begun.size < wanted.size) {
-    // Each of these may still become a match, and one leads to `wanted` itself if that's on offer.
+    // Each of these may still become a match.
     invariant every begun in matches { begins_a_match(begun, start, wanted, viewer) }
+
+    // One of them leads to `wanted` itself, if that's on offer.
     invariant if are_changes_offered(start, wanted, viewer) {
       any begun in matches { is_prefix(begun, wanted) }
     }

@@ -167,9 +167,6 @@ proof fn follows_by_variation<World: System>(
   require count == 1 or pair.variations[count - 2].step < pair.variations[count - 1].step
 
   claim is_among(pair, extensions(start, pair.without_last(), viewer, variations))
-
-  (earlier, last) = (pair.without_last(), pair.variations[count - 1])
-  prove identical(pair.variations, earlier.variations + [last])
 }
 
 proof fn no_extension_is_missed<World: System>(

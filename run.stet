@@ -24,10 +24,6 @@ pub fn run<World: System>(
   var world = copy start, observations: List<List<Observation>> = [start.observe_world(viewer)]
   for done, action in script {
     invariant identical(world, world_at(start, script, variations, done))
-    invariant observations.size == done + 1
-    invariant every step, seen in observations {
-      seen == seen_at(start, viewer, script, variations, step)
-    }
 
     observations.push(match find_variation(variations, done + 1) {
       some(variation) => advance_varied(edit world, viewer, variation)
